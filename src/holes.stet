@@ -1,0 +1,115 @@
+// Drill holes that make sense: every interval lies within its hole, and every code is known.
+// Lengths are in millimeters.
+import ./raw
+
+pub const pure_copper = 1_000_000  // In parts per million.
+
+pub type Depth = raw.U24
+pub type Dip = Int where -9000 <= it <= 9000  // In hundredths of a degree. Negative is downward.
+pub type Ppm = Int where 0 <= it <= pure_copper
+pub type DetectionLimit = Int where 1 <= it <= pure_copper
+
+pub type Copper = measured(Ppm) | below_limit(DetectionLimit) | lost | untested
+
+pub data Rock { from: Depth, to: Depth, name: Text }
+pub data Sample { from: Depth, to: Depth, copper: Copper, round: u16 }
+
+pub type Hole {
+  pub readonly name: Text,
+  pub readonly collar: i32,
+  pub readonly dip: Dip,
+  pub readonly length: Depth,
+  pub readonly rocks: List<Rock> = [],
+  pub readonly samples: List<Sample> = [],
+}
+  claim @length > 0
+  claim every rock in @rocks { rock.from < rock.to <= @length }
+  claim every sample in @samples { sample.from < sample.to <= @length }
+
+pub table Problem | message: Str {
+  bad_name        | "a name has to be UTF-8 text, not blank and without control characters"
+  repeated_name   | "an earlier hole has the same name"
+  bad_dip         | "the dip has to be from -90 to 90 degrees"
+  no_length       | "the hole has no length"
+  backward        | "the interval has to end deeper than it starts"
+  past_the_end    | "the interval goes past the end of the hole"
+  unknown_code    | "the only codes are -1 (lost), -2 (untested) and -3 (below the limit)"
+  too_much_copper | "the copper or its detection limit is over 1,000,000 ppm"
+  no_limit        | "a sample with the code -3 needs a detection limit"
+}
+
+// Returns a hole with no intervals yet.
+pub fn Hole.start(stored: raw.Hole) -> Hole {
+  name = check_name(stored.name)
+  dip = Dip.of(stored.dip) else fail Problem.bad_dip
+  if stored.length == 0 { fail Problem.no_length }
+  Hole { name, collar: stored.collar, dip, length: stored.length }
+}
+
+pub fn Hole.add_rock(edit self, stored: raw.Rock) {
+  check_interval(stored.from, stored.to, @length)
+  @rocks.push(Rock { from: stored.from, to: stored.to, name: check_name(stored.name) })
+}
+
+pub fn Hole.add_sample(edit self, stored: raw.Sample) {
+  check_interval(stored.from, stored.to, @length)
+  copper = copper_of(stored)
+  @samples.push(Sample { from: stored.from, to: stored.to, copper, round: stored.round })
+}
+
+fn check_name(bytes: [u8]) -> Text {
+  name = bytes.utf8() else fail Problem.bad_name
+  if name.is_blank() or name.chars.any(char => char.is_unsafe_to_print()) { fail Problem.bad_name }
+  name
+}
+
+fn check_interval(from: Depth, to: Depth, length: Depth) {
+  if from >= to { fail Problem.backward }
+  if to > length { fail Problem.past_the_end }
+}
+
+fn copper_of(stored: raw.Sample) -> Copper {
+  // No code is ever taken for a measurement, and no measurement is changed.
+  claim if succeeds and result is :measured(ppm) { ppm == stored.copper and stored.copper >= 0 }
+  claim if succeeds and result is :below_limit(ppm) { stored.copper == -3 and ppm == stored.limit }
+  claim if succeeds { (result is :lost) == (stored.copper == -1) }
+  claim if succeeds { (result is :untested) == (stored.copper == -2) }
+
+  if stored.limit > pure_copper { fail Problem.too_much_copper }
+  match stored.copper {
+    -1 => :lost
+    -2 => :untested
+    -3 => :below_limit(DetectionLimit.of(stored.limit) else fail Problem.no_limit)
+    code if code < 0 => fail Problem.unknown_code
+    ppm => :measured(Ppm.of(ppm) else fail Problem.too_much_copper)
+  }
+}
+
+// A record of a log that makes no sense. `place` is as in "hole 2 (DDH-7), sample 14".
+pub data BadRecord { place: Text, problem: Problem }
+
+pub fn check_all(log: [raw.Hole]) -> List<Hole> {
+  var holes = List<Hole>(), names = Set<Text>()
+  for index, stored in log {
+    place = "hole {index + 1} ({stored.name.utf8_lossy()})"
+    var hole = Hole.start(stored) catch problem { fail BadRecord { place, problem } }
+    if names.has(hole.name) { fail BadRecord { place, problem: :repeated_name } }
+    names.add(hole.name)
+
+    for at, rock in stored.rocks {
+      hole.add_rock(rock) catch problem {
+        fail BadRecord { place: "{place}, rock {at + 1}", problem }
+      }
+    }
+
+    for at, sample in stored.samples {
+      hole.add_sample(sample) catch problem {
+        fail BadRecord { place: "{place}, sample {at + 1}", problem }
+      }
+    }
+
+    holes.push(hole)
+  }
+
+  holes
+}
