@@ -28,6 +28,8 @@ pub type Hole {
 
 pub table Problem | message: Str {
   bad_name        | "a name has to be UTF-8 text, not blank and without control characters"
+  long_name       | "a name has to fit in 255 bytes"
+  unknown_hole    | "the table of holes has no hole by that name"
   repeated_name   | "an earlier hole has the same name"
   bad_dip         | "the dip has to be from -90 to 90 degrees"
   no_length       | "the hole has no length"

@@ -1,0 +1,109 @@
+// A log as the three CSV tables that geologists keep: its holes, its rocks and its samples.
+import csv
+import ./holes { Hole, Problem }
+import ./raw
+
+pub type Meters = Decimal(3)  // So its units are millimeters.
+type Degrees = Decimal(2)
+
+// The ranges of the log's fields.
+type Depth = Meters where 0 <= it <= 16_777.215
+type Elevation = Meters where -2_147_483.648 <= it <= 2_147_483.647
+
+data HoleRow { hole: Text, collar_m: Elevation, dip_deg: Degrees, length_m: Depth }
+data RockRow { hole: Text, from_m: Depth, to_m: Depth, rock: Text }
+
+data SampleRow {
+  hole: Text,
+  from_m: Depth,
+  to_m: Depth,
+  cu_ppm: i32,
+  limit_ppm: raw.U24?,
+  round: u16,
+}
+
+HoleRow is csv.Csv
+RockRow is csv.Csv
+SampleRow is csv.Csv
+
+// Says what's wrong, and on which line.
+pub data BadTable { message: Text }
+
+type Entry { stored: raw.Hole, checked: Hole }
+
+// Collects rows into a log. Each row is checked as it's added, so that a mistake is reported by its
+// line. Add the holes first.
+pub type Draft { by_name: Map<Text, Entry> }
+
+pub fn Draft.new() -> Draft { Draft { by_name: Map() } }
+
+pub fn Draft.add_holes(edit self, table: Str) {
+  each_row<HoleRow>(table, row => {
+    if @by_name.has(row.hole) { fail Problem.repeated_name }
+    stored = raw.Hole {
+      name: to_name(row.hole),
+      collar: i32(row.collar_m.units),
+      dip: i16.of(row.dip_deg.units) else fail Problem.bad_dip,
+      length: row.length_m.units,
+    }
+
+    checked = Hole.start(stored)
+    @by_name[row.hole] = Entry { stored, checked }
+  })
+}
+
+pub fn Draft.add_rocks(edit self, table: Str) {
+  each_row<RockRow>(table, row => {
+    edit entry = @by_name.get(row.hole) else fail Problem.unknown_hole
+    rock = raw.Rock { from: row.from_m.units, to: row.to_m.units, name: to_name(row.rock) }
+    entry.checked.add_rock(rock)
+    entry.stored.rocks.push(rock)
+  })
+}
+
+pub fn Draft.add_samples(edit self, table: Str) {
+  each_row<SampleRow>(table, row => {
+    edit entry = @by_name.get(row.hole) else fail Problem.unknown_hole
+    sample = raw.Sample {
+      from: row.from_m.units,
+      to: row.to_m.units,
+      copper: row.cu_ppm,
+      limit: row.limit_ppm else 0,
+      round: row.round,
+    }
+
+    entry.checked.add_sample(sample)
+    entry.stored.samples.push(sample)
+  })
+}
+
+pub fn Draft.finish(self) -> List<raw.Hole> { @by_name.map((_, entry) => entry.stored) }
+
+fn to_name(text: Str) -> raw.Name {
+  if text.size > 255 { fail Problem.long_name }
+  copy text.bytes
+}
+
+fn each_row<Row: csv.Csv + Owned>(table: Str, handle: fn(Row) fails Problem) {
+  var rows = csv.named_reader(table, ',') catch e { fail BadTable { message: "{e}" } }
+  rows.rename_columns(name => name.trim().lower_ascii()) catch e {
+    fail BadTable { message: "{e}" }
+  }
+
+  // Checking here also refuses an empty file, or the wrong table with no rows.
+  for column in csv.column_names<Row>() {
+    if not rows.names.has(column) {
+      fail BadTable { message: "there's no column named {column}" }
+    }
+  }
+
+  while rows.next() catch e { fail BadTable { message: "{e}" } } {
+    row = rows.decode<Row>(csv.RecordOptions { trim_cells: true }) catch e {
+      fail BadTable { message: "{e}" }
+    }
+
+    handle(row) catch problem {
+      fail BadTable { message: "line {rows.line}: {problem.message}" }
+    }
+  }
+}
