@@ -9,15 +9,19 @@ import ./tables
 
 // Turns copper drilling logs into grades for each level of a pit.
 type Command =
-  | pack(Pack)  // pack three CSV tables into a log, with the C module
+  | pack(Pack)                 // pack three CSV tables into a log, with the C module
+  | dump(log: cli.File, Dump)  // print one of a log's tables, as it's stored
 
 data Pack { holes: cli.File, rocks: cli.File, samples: cli.File, out: cli.File }
+data Dump { table: tables.Table = :samples }
 
 Command is cli.Cli
 
 Pack is cli.Cli {
   holes as "HOLES", rocks as "ROCKS", samples as "SAMPLES", out as "--out LOG"
 }
+
+Dump is cli.Cli { table as "--table" }
 
 table Trouble  | exit_code: u8 {
   bad_input    | 1
@@ -36,6 +40,16 @@ fn read_file(file: cli.File) -> List<u8> {
 
 fn bad_input(file: cli.File, message: Str) -> Failure {
   Failure { trouble: :bad_input, message: "{file}: {message}" }
+}
+
+fn read_log(file: cli.File) -> List<raw.Hole> {
+  reader.read(read_file(file)) catch raw.Damage(damage) { fail bad_input(file, damage.message) }
+}
+
+fn print(text: Str) {
+  io.with_stdout(add => add(text)) catch e {
+    fail Failure { trouble: :output_lost, message: "the output is incomplete: {e}" }
+  }
 }
 
 fn read_table(file: cli.File, add: fn(Str) fails tables.BadTable) {
@@ -86,6 +100,7 @@ fn checked_pack(stored: [raw.Hole]) -> List<u8> {
 fn run(command: Command) {
   match command {
     :pack(options) => pack(options)
+    :dump(log, options) => print(tables.write(read_log(log), options.table))
   }
 }
 

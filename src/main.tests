@@ -61,3 +61,12 @@ test "whatever fails, the log is the old one or the new one" with scenarios {
     check_all_or_nothing("pack holes rocks more --out log")
   })
 }
+
+test "dump gives back the tables that were packed" with scenarios {
+  with_example(() => {
+    expect run_command("dump log --table holes") == CommandResult { stdout: holes_table }
+    expect run_command("dump log --table rocks") == CommandResult { stdout: rocks_table }
+    expect run_command("dump log") == CommandResult { stdout: samples_table }
+    expect run_command("dump holes") == refusal(1, "holes: this isn't a drilling log")
+  })
+}

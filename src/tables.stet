@@ -1,5 +1,6 @@
 // A log as the three CSV tables that geologists keep: its holes, its rocks and its samples.
 import csv
+import printf
 import ./holes { Hole, Problem }
 import ./raw
 
@@ -107,3 +108,50 @@ fn each_row<Row: csv.Csv + Owned>(table: Str, handle: fn(Row) fails Problem) {
     }
   }
 }
+
+pub type Table = holes | rocks | samples
+
+// Writes one table of a log as it's stored, in the form that a Draft reads.
+pub fn write(log: [raw.Hole], table: Table) -> Text {
+  var out = csv.Writer.for_programs(',', line_ending: :lf)
+  out.write_row(match table {
+    :holes => csv.column_names<HoleRow>()
+    :rocks => csv.column_names<RockRow>()
+    :samples => csv.column_names<SampleRow>()
+  })
+
+  for hole in log {
+    match table {
+      :holes => out.write_row(hole_cells(hole))
+      :rocks => for rock in hole.rocks { out.write_row(rock_cells(hole, rock)) }
+      :samples => for sample in hole.samples { out.write_row(sample_cells(hole, sample)) }
+    }
+  }
+
+  out.take_text()
+}
+
+pub fn hole_cells(hole: raw.Hole) -> List<Text> {
+  [show_name(hole.name), meters(hole.collar), Degrees.units(hole.dip).text(), meters(hole.length)]
+}
+
+pub fn rock_cells(hole: raw.Hole, rock: raw.Rock) -> List<Text> {
+  [show_name(hole.name), meters(rock.from), meters(rock.to), show_name(rock.name)]
+}
+
+pub fn sample_cells(hole: raw.Hole, sample: raw.Sample) -> List<Text> {
+  limit = if sample.limit == 0 { "" } else { "{sample.limit}" }
+  [
+    show_name(hole.name),
+    meters(sample.from),
+    meters(sample.to),
+    "{sample.copper}",
+    limit,
+    "{sample.round}",
+  ]
+}
+
+pub fn meters(millimeters: Int) -> Text { Meters.units(millimeters).text() }
+
+// A stored name hasn't been checked, and may hold any bytes.
+fn show_name(name: [u8]) -> Text { printf.replace_control_chars(name.utf8_lossy()) }
