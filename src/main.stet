@@ -2,6 +2,7 @@
 import cli
 import io
 import system
+import ./comparison { Reading }
 import ./legacy { Legacy }
 import ./raw
 import ./reader
@@ -9,8 +10,9 @@ import ./tables
 
 // Turns copper drilling logs into grades for each level of a pit.
 type Command =
-  | pack(Pack)                 // pack three CSV tables into a log, with the C module
+  | pack(Pack)  // pack three CSV tables into a log, with the C module
   | dump(log: cli.File, Dump)  // print one of a log's tables, as it's stored
+  | compare(log: cli.File)  // check that the old C reader and the new one find the same intervals
 
 data Pack { holes: cli.File, rocks: cli.File, samples: cli.File, out: cli.File }
 data Dump { table: tables.Table = :samples }
@@ -97,10 +99,28 @@ fn checked_pack(stored: [raw.Hole]) -> List<u8> {
   log
 }
 
+fn compare(file: cli.File) {
+  log = read_file(file)
+  in_c = Reading.read(Legacy.read(log)) catch damage { Reading.refused(damage) }
+  in_stet = Reading.read(reader.read(log)) catch damage { Reading.refused(damage) }
+  differences = comparison.differences(in_c, in_stet)
+  if not differences.is_empty() {
+    print("{differences.join("\n")}\n")
+    fail Failure { trouble: :mismatch, message: "{file}: the readers disagree" }
+  }
+
+  if in_stet is :refused(damage) {
+    fail bad_input(file, "both readers say that {damage.message}")
+  }
+
+  print("the readers agree on {comparison.summary(in_stet)}\n")
+}
+
 fn run(command: Command) {
   match command {
     :pack(options) => pack(options)
     :dump(log, options) => print(tables.write(read_log(log), options.table))
+    :compare(log) => compare(log)
   }
 }
 

@@ -1,4 +1,5 @@
 // These tests run the real main, and the real C module, on a simulated machine.
+import system { FakeDisk, FakeEnv, FakeLog, FakeStdout }
 import server/scenarios { CommandResult, check_all_or_nothing, run_command, write_file }
 import ./examples
 
@@ -69,4 +70,32 @@ test "dump gives back the tables that were packed" with scenarios {
     expect run_command("dump log") == CommandResult { stdout: samples_table }
     expect run_command("dump holes") == refusal(1, "holes: this isn't a drilling log")
   })
+}
+
+test "compare says whether the readers agree" with scenarios {
+  with_example(() => {
+    expect run_command("compare log")
+      == CommandResult { stdout: "the readers agree on 2 holes, 4 rock intervals and 7 samples\n" }
+
+    write_file("cut", saved_log()[..50])
+    expect run_command("compare cut")
+      == refusal(1, "cut: both readers say that the log is damaged: its checksum is wrong")
+  })
+}
+
+fn disk_with_log() -> FakeDisk {
+  var disk = FakeDisk.new()
+  disk.files["log"] = examples.with_checksum(examples.small_body())
+  disk
+}
+
+test "compare exits with 4 if the old reader finds something else"
+    with Env = FakeEnv.new(),
+      Fs, Disk, FileInfo, FileControl = disk_with_log(),
+      Log = FakeLog.new(),
+      Stdout, Console = FakeStdout.new() {
+  Env.arguments = ["compare", "log"]
+  Legacy.read.answer_next([])
+  expect main() == 4
+  expect Stdout.out.ends_with("hole 1: old reader: nothing; new reader: A1,-0.002,-90.00,197.121\n")
 }

@@ -1,0 +1,21 @@
+import ./examples { small_holes }
+
+expect differences(:read(small_holes()), :read(small_holes())) == []
+expect differences(:refused(:cut_short), :refused(:cut_short)) == []
+
+expect differences(:refused(:not_a_log), :read([])) == [
+  "log: old reader: this isn't a drilling log; new reader: 0 holes, 0 rock intervals and 0 samples",
+]
+
+test "each record that differs is listed" {
+  var changed = small_holes()
+  changed[0].dip = 0
+  changed[0].rocks.clear()
+  changed[0].samples[0].copper = 0
+  expect differences(:read(changed), :read(small_holes())) == [
+    "log: old reader: 1 hole, 0 rock intervals and 1 sample; new reader: 1 hole, 1 rock interval and 1 sample",
+    "hole 1: old reader: A1,-0.002,0.00,197.121; new reader: A1,-0.002,-90.00,197.121",
+    "hole 1, rock 1: old reader: nothing; new reader: A1,0.001,0.512,AND",
+    "hole 1, sample 1: old reader: A1,0.005,65.536,0,10,258; new reader: A1,0.005,65.536,-3,10,258",
+  ]
+}
