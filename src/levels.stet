@@ -1,0 +1,53 @@
+// Cuts a straight hole where it crosses the floors of the pit's levels. Each millimeter of core
+// belongs to the level that holds its middle. Only the sine of the dip is rounded.
+import ./holes { Depth, Dip, Hole }
+
+// The levels' floors are `height` millimeters apart, above and below the one at `datum`.
+pub data Pit { height: Height, datum: i32 = 0 }
+pub type Height = Int where 1 <= it <= 0x7fff_ffff
+
+const billion = 1_000_000_000
+
+// `rise` is the elevation that's gained along each millimeter, in billionths of a millimeter.
+pub data Course { collar: i32, rise: Rise }
+pub type Rise = Int where -billion <= it <= billion
+
+pub fn Course.of(hole: Hole) -> Course { Course { collar: hole.collar, rise: rise_of(hole.dip) } }
+
+fn rise_of(dip: Dip) -> Rise {
+  sine = (F64(dip) / 100.0).to_radians().sin()
+  (sine * F64(billion)).round().to_int(-billion, billion) else panic("a sine is from -1 to 1")
+}
+
+// The millimeter that starts at `depth` has its middle in the level whose floor is at `floor`.
+pub spec fn lies_in(course: Course, depth: Int, pit: Pit, floor: Int) -> Bool {
+  middle = 2 * billion * course.collar + (2 * depth + 1) * course.rise
+  (floor - pit.datum).floor_mod(pit.height) == 0
+    and 2 * billion * floor <= middle < 2 * billion * (floor + pit.height)
+}
+
+// The level that a hole is in, and the depth at which it leaves that level or ends.
+pub data Crossing { floor: Int, to: Depth }
+
+pub fn crossing_from(course: Course, from: Depth, length: Depth, pit: Pit) -> Crossing {
+  require from < length
+  claim from < result.to <= length
+  claim every depth in from..result.to { lies_in(course, depth, pit, result.floor) }
+  claim result.to == length or not lies_in(course, result.to, pit, result.floor)
+
+  elevation = course.collar + ((2 * from + 1) * course.rise).floor_div(2 * billion)
+  floor = pit.datum + (elevation - pit.datum).floor_div(pit.height) * pit.height
+
+  // Solve for the first millimeter whose middle is under the floor, or at or over the ceiling.
+  leaves_at = if course.rise < 0 {
+    drop = 2 * billion * (course.collar - floor)
+    (drop + course.rise).floor_div(-2 * course.rise) + 1
+  } else if course.rise > 0 {
+    climb = 2 * billion * (floor + pit.height - course.collar)
+    (climb - course.rise).ceil_div(2 * course.rise)
+  } else {
+    length
+  }
+
+  Crossing { floor, to: min(leaves_at, length) }
+}
