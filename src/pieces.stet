@@ -1,0 +1,135 @@
+// Cuts a hole into pieces that each have one level, one rock and one sample.
+import ./holes { Copper, Depth, Hole, Rock, Sample }
+import ./levels { Course, Pit }
+import ./overlaps { Interval }
+
+// `rock` and `sample` are indexes into the hole's lists, and are none where nothing was logged.
+pub data Piece { from: Depth, to: Depth, floor: Int, rock: Size?, sample: Size?, copper: Copper }
+  where from < to
+
+pub fn cut(hole: Hole, pit: Pit) -> List<Piece> {
+  // The pieces add up exactly to the hole, with no gap and no overlap.
+  claim result.sum(piece => piece.to - piece.from) == hole.length
+  claim reach(result, hole.length)
+
+  claim every piece in result { is_right(piece, hole, Course.of(hole), pit) }
+
+  course = Course.of(hole)
+  rock_runs = overlaps.resolve(hole.rocks.map(rock_interval), hole.length)
+  sample_runs = overlaps.resolve(hole.samples.map(sample_interval), hole.length)
+
+  var pieces = List<Piece>(), depth: Depth = 0, rock_at = 0, sample_at = 0
+  while depth < hole.length {
+    invariant depth <= hole.length and reach(pieces, depth)
+    invariant pieces.sum(piece => piece.to - piece.from) == depth
+    invariant every piece in pieces { is_right(piece, hole, course, pit) }
+    invariant overlaps.is_at(rock_runs, rock_at, depth, hole.length)
+    invariant overlaps.is_at(sample_runs, sample_at, depth, hole.length)
+
+    rock_run = rock_runs[rock_at]
+    sample_run = sample_runs[sample_at]
+    crossing = levels.crossing_from(course, depth, hole.length, pit)
+    to = min(crossing.to, min(rock_run.to, sample_run.to))
+    pieces.push(Piece {
+      from: depth,
+      to,
+      floor: crossing.floor,
+      rock: rock_run.winner,
+      sample: sample_run.winner,
+      copper: if sample_run.winner is some(at) { hole.samples[at].copper } else { :untested },
+    })
+
+    depth = to
+    if rock_run.to == to { rock_at += 1 }
+    if sample_run.to == to { sample_at += 1 }
+  }
+
+  pieces
+}
+
+// Rocks all rank alike, so the one that was logged last wins.
+fn rock_interval(rock: Rock) -> Interval { Interval { from: rock.from, to: rock.to, rank: 0 } }
+
+// A sample with a result outranks every round of those without one.
+fn sample_interval(sample: Sample) -> Interval {
+  tier = match sample.copper {
+    :measured(_) | :below_limit(_) => 1
+    :lost | :untested => 0
+  }
+
+  Interval { from: sample.from, to: sample.to, rank: (tier << 16) + sample.round }
+}
+
+// The rest of this file states the rules, one millimeter at a time.
+
+spec fn reach(pieces: [Piece], end: Int) -> Bool {
+  if pieces.size == 0 { return end == 0 }
+  pieces[0].from == 0
+    and pieces[pieces.size - 1].to == end
+    and every at in 1..pieces.size { pieces[at - 1].to == pieces[at].from }
+}
+
+spec fn is_right(piece: Piece, hole: Hole, course: Course, pit: Pit) -> Bool {
+  has_copper_of_sample(piece, hole.samples)
+    and (every depth in piece.from..piece.to { levels.lies_in(course, depth, pit, piece.floor) })
+    and (every depth in piece.from..piece.to { rock_counts(hole.rocks, depth, piece.rock) })
+    and (every depth in piece.from..piece.to { sample_counts(hole.samples, depth, piece.sample) })
+}
+
+spec fn has_copper_of_sample(piece: Piece, samples: [Sample]) -> Bool {
+  match piece.sample {
+    none => piece.copper is :untested
+    some(at) => at < samples.size and piece.copper == samples[at].copper
+  }
+}
+
+// The chosen rock is the last that was logged over this depth.
+spec fn rock_counts(rocks: [Rock], depth: Int, chosen: Size?) -> Bool {
+  match chosen {
+    none => every rock in rocks { not (rock.from <= depth < rock.to) }
+    some(at) => at < rocks.size
+      and rocks[at].from <= depth < rocks[at].to
+      and every later in at + 1..rocks.size { not (rocks[later].from <= depth < rocks[later].to) }
+  }
+}
+
+// The chosen sample covers this depth, and no other that covers it replaces it.
+spec fn sample_counts(samples: [Sample], depth: Int, chosen: Size?) -> Bool {
+  match chosen {
+    none => every sample in samples { not covers(sample, depth) }
+    some(at) => at < samples.size
+      and covers(samples[at], depth)
+      and every other in 0..samples.size {
+        not (covers(samples[other], depth) and replaces(samples[other], samples[at], other > at))
+      }
+  }
+}
+
+spec fn covers(sample: Sample, depth: Int) -> Bool { sample.from <= depth < sample.to }
+
+spec fn has_result(sample: Sample) -> Bool { sample.copper is :measured(_) | :below_limit(_) }
+
+spec fn replaces(sample: Sample, other: Sample, is_listed_later: Bool) -> Bool {
+  if has_result(sample) != has_result(other) { return has_result(sample) }
+  sample.round > other.round or (sample.round == other.round and is_listed_later)
+}
+
+// Adding a retest to the log changes nothing outside the depths that it covers.
+pub proof fn a_retest_stays_within_its_depths(
+  samples: [Sample],
+  retest: Sample,
+  depth: Int,
+  before: Size?,
+  after: Size?,
+) {
+  require sample_counts(samples, depth, before), sample_counts(samples + [retest], depth, after)
+  claim if depth < retest.from or depth >= retest.to { after == before }
+}
+
+// Wherever the lab gave a result, a result counts, whatever else was logged there.
+pub proof fn no_result_is_erased(samples: [Sample], depth: Int, chosen: Size?) {
+  require sample_counts(samples, depth, chosen)
+  claim if samples.any(sample => covers(sample, depth) and has_result(sample)) {
+    chosen is some(at) and has_result(samples[at])
+  }
+}
