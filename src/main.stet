@@ -3,9 +3,12 @@ import cli
 import io
 import system
 import ./comparison { Reading }
+import ./holes { Hole }
 import ./legacy { Legacy }
+import ./levels { Pit }
 import ./raw
 import ./reader
+import ./reports
 import ./tables
 
 // Turns copper drilling logs into grades for each level of a pit.
@@ -13,9 +16,17 @@ type Command =
   | pack(Pack)  // pack three CSV tables into a log, with the C module
   | dump(log: cli.File, Dump)  // print one of a log's tables, as it's stored
   | compare(log: cli.File)  // check that the old C reader and the new one find the same intervals
+  | pieces(log: cli.File, Levels)  // list each hole's pieces, and the sample that counts in each
 
 data Pack { holes: cli.File, rocks: cli.File, samples: cli.File, out: cli.File }
 data Dump { table: tables.Table = :samples }
+
+data Levels {
+  height: Height,               // the height of each of the pit's steps
+  datum: tables.Elevation = 0,  // the elevation of any one level's floor
+}
+
+type Height = tables.Meters where 0.001 <= it <= 2_147_483.647
 
 Command is cli.Cli
 
@@ -24,6 +35,9 @@ Pack is cli.Cli {
 }
 
 Dump is cli.Cli { table as "--table" }
+Levels is cli.Cli { height as "--height METERS", datum as "--datum METERS" }
+
+fn Levels.pit(self) -> Pit { Pit { height: @height.units, datum: i32(@datum.units) } }
 
 table Trouble  | exit_code: u8 {
   bad_input    | 1
@@ -46,6 +60,11 @@ fn bad_input(file: cli.File, message: Str) -> Failure {
 
 fn read_log(file: cli.File) -> List<raw.Hole> {
   reader.read(read_file(file)) catch raw.Damage(damage) { fail bad_input(file, damage.message) }
+}
+
+fn read_holes(file: cli.File) -> List<Hole> {
+  stored = read_log(file)
+  holes.check_all(stored) catch e { fail bad_input(file, "{e.place}: {e.problem.message}") }
 }
 
 fn print(text: Str) {
@@ -121,6 +140,7 @@ fn run(command: Command) {
     :pack(options) => pack(options)
     :dump(log, options) => print(tables.write(read_log(log), options.table))
     :compare(log) => compare(log)
+    :pieces(log, options) => print(reports.piece_table(read_holes(log), options.pit()))
   }
 }
 

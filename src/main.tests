@@ -99,3 +99,49 @@ test "compare exits with 4 if the old reader finds something else"
   expect main() == 4
   expect Stdout.out.ends_with("hole 1: old reader: nothing; new reader: A1,-0.002,-90.00,197.121\n")
 }
+
+test "pieces lists the example's pieces" with scenarios {
+  with_example(() => {
+    expect run_command("pieces log --height 15") == CommandResult {
+      stdout: """
+        hole,from_m,to_m,level_m,rock,sample,round,status,cu_ppm,limit_ppm
+        DDH-1,0.000,5.000,1200.000,gravel,1,1,untested,,
+        DDH-1,5.000,8.000,1185.000,porphyry,2,1,measured,4000,
+        DDH-1,8.000,10.000,1185.000,porphyry,5,2,measured,7000,
+        DDH-1,10.000,15.000,1185.000,porphyry,2,1,measured,4000,
+        DDH-1,15.000,18.000,1185.000,porphyry,3,1,lost,,
+        DDH-1,18.000,20.000,1185.000,porphyry,4,1,measured,9000,
+        DDH-1,20.000,30.000,1170.000,porphyry,4,1,measured,9000,
+        DDH-2,0.000,10.000,1185.000,andesite,1,1,below_limit,,100
+        DDH-2,10.000,12.500,1185.000,andesite,2,1,measured,6000,
+        DDH-2,12.500,30.000,1185.000,porphyry,2,1,measured,6000,
+        DDH-2,30.000,40.000,1170.000,porphyry,2,1,measured,6000,
+        DDH-2,40.000,42.000,1170.000,porphyry,,,untested,,
+        DDH-2,42.000,45.000,1170.000,,,,untested,,
+
+        """,
+    }
+  })
+}
+
+test "a height that's missing, not positive or finer than a millimeter is refused" with scenarios {
+  with_example(() => {
+    for height in ["", "--height 0", "--height -15", "--height 1.0005"] {
+      outcome = run_command("pieces log {height}")
+      expect outcome.exit_code == 2 and outcome.stdout == "" and outcome.stderr.contains("--height")
+    }
+  })
+}
+
+test "a log with a record that makes no sense can be dumped, but not cut" with scenarios {
+  with_example(() => {
+    var stored = reader.read(saved_log())
+    stored[1].samples[0].copper = -99
+    write_file("odd", Legacy.pack(stored))
+    expect run_command("dump odd").stdout.contains("DDH-2,0.000,10.000,-99,100,1\n")
+    expect run_command("pieces odd --height 15") == refusal(
+      1,
+      "odd: hole 2 (DDH-2), sample 1: the only codes are -1 (lost), -2 (untested) and -3 (below the limit)",
+    )
+  })
+}

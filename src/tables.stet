@@ -9,7 +9,7 @@ type Degrees = Decimal(2)
 
 // The ranges of the log's fields.
 type Depth = Meters where 0 <= it <= 16_777.215
-type Elevation = Meters where -2_147_483.648 <= it <= 2_147_483.647
+pub type Elevation = Meters where -2_147_483.648 <= it <= 2_147_483.647
 
 data HoleRow { hole: Text, collar_m: Elevation, dip_deg: Degrees, length_m: Depth }
 data RockRow { hole: Text, from_m: Depth, to_m: Depth, rock: Text }
