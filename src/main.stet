@@ -3,6 +3,7 @@ import cli
 import io
 import system
 import ./comparison { Reading }
+import ./grades { Grouping }
 import ./holes { Hole }
 import ./legacy { Legacy }
 import ./levels { Pit }
@@ -17,6 +18,7 @@ type Command =
   | dump(log: cli.File, Dump)  // print one of a log's tables, as it's stored
   | compare(log: cli.File)  // check that the old C reader and the new one find the same intervals
   | pieces(log: cli.File, Levels)  // list each hole's pieces, and the sample that counts in each
+  | grades(log: cli.File, Grades)  // print each level's grade, and the coverage behind it
 
 data Pack { holes: cli.File, rocks: cli.File, samples: cli.File, out: cli.File }
 data Dump { table: tables.Table = :samples }
@@ -24,6 +26,12 @@ data Dump { table: tables.Table = :samples }
 data Levels {
   height: Height,               // the height of each of the pit's steps
   datum: tables.Elevation = 0,  // the elevation of any one level's floor
+}
+
+data Grades {
+  levels: Levels,
+  by_hole: Bool,  // give each hole its own rows
+  by_rock: Bool,  // give each rock type its own rows
 }
 
 type Height = tables.Meters where 0.001 <= it <= 2_147_483.647
@@ -36,6 +44,7 @@ Pack is cli.Cli {
 
 Dump is cli.Cli { table as "--table" }
 Levels is cli.Cli { height as "--height METERS", datum as "--datum METERS" }
+Grades is cli.Cli
 
 fn Levels.pit(self) -> Pit { Pit { height: @height.units, datum: i32(@datum.units) } }
 
@@ -141,6 +150,10 @@ fn run(command: Command) {
     :dump(log, options) => print(tables.write(read_log(log), options.table))
     :compare(log) => compare(log)
     :pieces(log, options) => print(reports.piece_table(read_holes(log), options.pit()))
+    :grades(log, options) => {
+      grouping = Grouping { by_hole: options.by_hole, by_rock: options.by_rock }
+      print(reports.grade_table(read_holes(log), options.levels.pit(), grouping))
+    }
   }
 }
 

@@ -145,3 +145,44 @@ test "a log with a record that makes no sense can be dumped, but not cut" with s
     )
   })
 }
+
+const grade_columns = "cu_pct,coverage_pct,length_m,measured_m,below_limit_m,lost_m,untested_m"
+
+// These figures were worked out by hand from the pieces above.
+test "grades gives each level's grade, for the pit or by hole and rock" with scenarios {
+  with_example(() => {
+    expect run_command("grades log --height 15") == CommandResult {
+      stdout: """
+        level_m,{grade_columns}
+        1200.000,,0.0,5.000,0.000,0.000,0.000,5.000
+        1185.000,0.4393,93.3,45.000,32.000,10.000,3.000,0.000
+        1170.000,0.7500,80.0,25.000,20.000,0.000,0.000,5.000
+
+        """,
+    }
+
+    expect run_command("grades log --height 50 --datum -10 --by-hole --by-rock") == CommandResult {
+      stdout: """
+        hole,level_m,rock,{grade_columns}
+        DDH-1,1190.000,gravel,,0.0,5.000,0.000,0.000,0.000,5.000
+        DDH-1,1190.000,porphyry,0.4600,100.0,10.000,10.000,0.000,0.000,0.000
+        DDH-1,1140.000,porphyry,0.9000,80.0,15.000,12.000,0.000,3.000,0.000
+        DDH-2,1190.000,andesite,0.1240,100.0,12.500,2.500,10.000,0.000,0.000
+        DDH-2,1190.000,porphyry,0.6000,100.0,7.500,7.500,0.000,0.000,0.000
+        DDH-2,1140.000,,,0.0,3.000,0.000,0.000,0.000,3.000
+        DDH-2,1140.000,porphyry,0.6000,90.9,22.000,20.000,0.000,0.000,2.000
+
+        """,
+    }
+  })
+}
+
+test "a damaged log yields no grade" with scenarios {
+  with_example(() => {
+    var log = saved_log()
+    log[log.size - 12] ^= 1  // This is in the last sample's copper.
+    write_file("log", log)
+    expect run_command("grades log --height 15")
+      == refusal(1, "log: the log is damaged: its checksum is wrong")
+  })
+}

@@ -1,9 +1,11 @@
 // The CSV reports. They're meant for spreadsheets, so no name in them can run as a formula.
 import csv
+import ./grades { Grouping }
 import ./holes { Copper, Hole }
 import ./levels { Pit }
 import ./pieces
 import ./tables { meters }
+import ./tallies { Tally }
 
 pub fn piece_table(log: [Hole], pit: Pit) -> Text {
   var out = csv.Writer.for_people(',', line_ending: :lf)
@@ -36,4 +38,52 @@ fn copper_cells(copper: Copper) -> List<Text> {
     :lost => ["lost", "", ""]
     :untested => ["untested", "", ""]
   }
+}
+
+type Percent = Decimal(4)  // So its units are parts per million.
+type Coverage = Decimal(1)
+
+// Holes are in the log's order, levels go from the top down, and rocks are sorted by name.
+pub fn grade_table(log: [Hole], pit: Pit, grouping: Grouping) -> Text {
+  var out = csv.Writer.for_people(',', line_ending: :lf)
+  out.write_row(group_cells(grouping, "hole", "level_m", "rock") + tally_columns)
+
+  var rows = grades.by_level(log, pit, grouping).entry_list()
+  rows.sort_by(row => (row.key.hole else 0, -row.key.floor, row.key.rock else ""))
+  for row in rows {
+    hole = if row.key.hole is some(at) { log[at].name } else { "" }
+    out.write_row(
+      group_cells(grouping, hole, meters(row.key.floor), row.key.rock else "")
+        + tally_cells(row.value)
+    )
+  }
+
+  out.take_text()
+}
+
+fn group_cells(grouping: Grouping, hole: Str, level: Str, rock: Str) -> List<Text> {
+  var cells = List<Text>()
+  if grouping.by_hole { cells.push(hole) }
+  cells.push(level)
+  if grouping.by_rock { cells.push(rock) }
+  cells
+}
+
+const tally_columns: List<Text> = [
+  "cu_pct", "coverage_pct", "length_m", "measured_m", "below_limit_m", "lost_m", "untested_m",
+]
+
+fn tally_cells(tally: Tally) -> List<Text> {
+  // With no tested core, the grade is left blank, so that nobody reads it as zero.
+  claim if tally.measured + tally.below_limit == 0 { result[0] == "" }
+
+  [
+    if tally.grade() is some(ppm) { Percent.units(ppm).text() } else { "" },
+    Coverage.units(tally.coverage()).text(),
+    meters(tally.length()),
+    meters(tally.measured),
+    meters(tally.below_limit),
+    meters(tally.lost),
+    meters(tally.untested),
+  ]
 }
