@@ -1,20 +1,24 @@
 // These tests run the real main, and the real C module, on a simulated machine.
+import csv
 import system { FakeDisk, FakeEnv, FakeLog, FakeStdout }
 import server/scenarios { CommandResult, check_all_or_nothing, run_command, write_file }
 import ./examples
+import ./model
 
 const holes_table: Str = embed "../example/holes.csv"
 const rocks_table: Str = embed "../example/rocks.csv"
 const samples_table: Str = embed "../example/samples.csv"
 
-// Runs a test's commands on a machine that has the example's tables, and their log.
-fn with_example(scene: fn()) {
-  files = [("holes", holes_table), ("rocks", rocks_table), ("samples", samples_table)]
-  scenarios.run(main, autostart: false, files: files.map(x => (x.0, x.1.bytes)), () => {
+// Runs a test's commands on a machine that has these tables, and the log that's packed from them.
+fn with_tables(hole_rows: Str, rock_rows: Str, sample_rows: Str, scene: fn()) {
+  files = [("holes", hole_rows.bytes), ("rocks", rock_rows.bytes), ("samples", sample_rows.bytes)]
+  scenarios.run(main, autostart: false, files: files, () => {
     expect run_command("pack holes rocks samples --out log") == CommandResult {}
     scene()
   })
 }
+
+fn with_example(scene: fn()) { with_tables(holes_table, rocks_table, samples_table, scene) }
 
 fn refusal(exit_code: u8, message: Str) -> CommandResult {
   CommandResult { exit_code, stderr: "drillcore: {message}\n" }
@@ -184,5 +188,28 @@ test "a damaged log yields no grade" with scenarios {
     write_file("log", log)
     expect run_command("grades log --height 15")
       == refusal(1, "log: the log is damaged: its checksum is wrong")
+  })
+}
+
+test "pack and grades match a model that looks at each millimeter" (
+  drilled: List<model.Drilled>,
+  request: model.Request,
+) with scenarios {
+  (hole_rows, rock_rows, sample_rows) = model.input_tables(drilled)
+  with_tables(hole_rows, rock_rows, sample_rows, () => {
+    outcome = run_command("grades log {request.options()}")
+    expect outcome.exit_code == 0 and outcome.stderr == ""
+
+    // The cells are compared, since a row with a minus sign is written in quotes.
+    rows = csv.rows(outcome.stdout, ',')
+    expect rows[1..].map(cells => cells.join(",")) == model.expected_rows(drilled, request)
+  })
+}
+
+test "a name that looks like a formula can't run in a spreadsheet" with scenarios {
+  hole_rows = "hole,collar_m,dip_deg,length_m\n=A1,0,0,1\n"
+  with_tables(hole_rows, "hole,from_m,to_m,rock", "hole,from_m,to_m,cu_ppm,limit_ppm,round", () => {
+    expect run_command("pieces log --height 1").stdout.contains("'=A1")
+    expect run_command("grades log --height 1 --by-hole").stdout.contains("'=A1")
   })
 }

@@ -1,0 +1,143 @@
+// A slow model of `grades`, written from the README. It looks at one millimeter at a time, and
+// shares no code with the program. Its holes are tiny, so that their intervals often collide.
+
+pub type Millimeter = Int where 0 <= it < 24
+pub type Small = Int where -7 <= it <= 7
+pub type Step = Int where 1 <= it <= 9
+pub type Round = Int where 1 <= it <= 3
+
+pub table Slant | degrees: Int {
+  vertical      | -90
+  steep         | -67
+  shallow       | -30
+  level         | 0
+  rising        | 45
+}
+
+pub table Assay | code: Int {
+  lost          | -1
+  untested      | -2
+  trace         | -3
+  barren        | 0
+  poor          | 1201
+  rich          | 35_000
+}
+
+const detection_limit = 15
+
+pub type RockKind = andesite | skarn
+
+// An interval runs between two millimeters of its hole, in either order, and includes both.
+pub data Span { one: Millimeter, other: Millimeter }
+pub data Test { span: Span, assay: Assay, round: Round }
+
+pub data Drilled {
+  collar: Small,
+  slant: Slant,
+  last: Millimeter,
+  rocks: List<(Span, RockKind)>,
+  tests: List<Test>,
+}
+
+pub data Request { height: Step, datum: Small, by_hole: Bool, by_rock: Bool }
+
+fn Drilled.depths(self, span: Span) -> (Int, Int) {
+  (one, other) = (span.one % (@last + 1), span.other % (@last + 1))
+  (min(one, other), max(one, other) + 1)
+}
+
+fn Drilled.covers(self, span: Span, depth: Int) -> Bool {
+  (from, to) = @depths(span)
+  from <= depth < to
+}
+
+fn fixed(units: Int, places: Int) -> Text { (F64(units) / F64(10.pow(places))).to_fixed(places) }
+
+// Returns the tables of holes, rocks and samples.
+pub fn input_tables(holes: [Drilled]) -> (Text, Text, Text) {
+  var hole_rows = "hole,collar_m,dip_deg,length_m\n"
+  var rock_rows = "hole,from_m,to_m,rock\n"
+  var sample_rows = "hole,from_m,to_m,cu_ppm,limit_ppm,round\n"
+  for at, hole in holes {
+    hole_rows.add("H{at},{fixed(hole.collar, 3)},{hole.slant.degrees},{fixed(hole.last + 1, 3)}\n")
+    for (span, rock) in hole.rocks {
+      (from, to) = hole.depths(span)
+      rock_rows.add("H{at},{fixed(from, 3)},{fixed(to, 3)},{rock.name}\n")
+    }
+
+    for each_test in hole.tests {
+      (from, to) = hole.depths(each_test.span)
+      sample_rows.add("H{at},{fixed(from, 3)},{fixed(to, 3)},{each_test.assay.code},")
+      sample_rows.add("{detection_limit},{each_test.round}\n")
+    }
+  }
+
+  (hole_rows, rock_rows, sample_rows)
+}
+
+pub fn Request.options(self) -> Text {
+  var options = "--height {fixed(@height, 3)} --datum {fixed(@datum, 3)}"
+  if @by_hole { options.add(" --by-hole") }
+  if @by_rock { options.add(" --by-rock") }
+  options
+}
+
+fn Drilled.code_at(self, depth: Int) -> Int {
+  here = @tests.filter(each_test => @covers(each_test.span, depth))
+  results = here.filter(each_test => each_test.assay is not :lost | :untested)
+  candidates = if results.is_empty() { here } else { results }
+  candidates.sorted_by(each_test => each_test.round).last()?.assay.code else -2
+}
+
+fn Drilled.rock_at(self, depth: Int) -> Text {
+  var name = ""
+  for (span, rock) in @rocks {
+    if @covers(span, depth) { name = rock.name }
+  }
+
+  name
+}
+
+fn Drilled.floor_at(self, depth: Int, request: Request) -> Int {
+  elevation = F64(@collar) + (F64(depth) + 0.5) * F64(@slant.degrees).to_radians().sin()
+  var floor = request.datum + 100 * request.height
+  while F64(floor) > elevation { floor -= request.height }
+  floor
+}
+
+fn figures(codes: [Int]) -> Text {
+  measured = codes.count(code => code >= 0)
+  (lost, untested, trace) = (
+    codes.count(code => code == -1),
+    codes.count(code => code == -2),
+    codes.count(code => code == -3),
+  )
+  copper = F64(codes.filter(code => code >= 0).sum()) + F64(trace * detection_limit) / 2.0
+  tested = measured + trace
+  grade = if tested == 0 {
+    ""
+  } else {
+    fixed((copper / F64(tested)).round().to_int() else panic("a mean is finite"), 4)
+  }
+
+  lengths = [codes.size, measured, trace, lost, untested].map(length => fixed(length, 3))
+  "{grade},{fixed(1000 * tested / codes.size, 1)},{lengths.join(",")}"
+}
+
+// Returns the report's rows, without its header.
+pub fn expected_rows(holes: [Drilled], request: Request) -> List<Text> {
+  var codes = Map<(Int, Int, Text), List<Int>>()
+  for at, hole in holes {
+    for depth in 0..=hole.last {
+      rock: Text = if request.by_rock { hole.rock_at(depth) } else { "" }
+      key = (if request.by_hole { at } else { 0 }, -hole.floor_at(depth, request), rock)
+      codes.get_or_insert(key, []).push(hole.code_at(depth))
+    }
+  }
+
+  codes.keys().sorted().map(key => {
+    hole: Text = if request.by_hole { "H{key.0}," } else { "" }
+    rock: Text = if request.by_rock { "{key.2}," } else { "" }
+    "{hole}{fixed(-key.1, 3)},{rock}{figures(codes[key])}"
+  })
+}
