@@ -1,0 +1,86 @@
+#!/usr/bin/env python3
+"""Runs each command of the built program, $PROGRAM, on a whole mine and on the worst single hole."""
+import csv
+import io
+import os
+import random
+import subprocess
+import time
+
+LONGEST_HOLE = 2**24 - 1
+
+
+def run(*arguments):
+    start = time.monotonic()
+    output = subprocess.run([os.environ["PROGRAM"], *arguments], check=True, stdout=subprocess.PIPE)
+    print(f"{time.monotonic() - start:5.1f} s  {' '.join(arguments)}")
+    return output.stdout.decode()
+
+
+def meters(millimeters):
+    return f"{millimeters / 1000:.3f}"
+
+
+def millimeters(cell):
+    return round(float(cell) * 1000)
+
+
+def report(*arguments):
+    return csv.DictReader(io.StringIO(run(*arguments)))
+
+
+def check(holes, rocks, samples, height):
+    """Packs the rows, checks that no core goes missing, and returns the grades."""
+    tables = {
+        "holes": ["hole,collar_m,dip_deg,length_m"]
+        + [f"{name},{meters(collar)},{dip:.2f},{meters(length)}" for name, collar, dip, length in holes],
+        "rocks": ["hole,from_m,to_m,rock"]
+        + [f"{name},{meters(top)},{meters(end)},{rock}" for name, top, end, rock in rocks],
+        "samples": ["hole,from_m,to_m,cu_ppm,limit_ppm,round"]
+        + [f"{name},{meters(top)},{meters(end)},{ppm},10,{nth}" for name, top, end, ppm, nth in samples],
+    }
+    for name, lines in tables.items():
+        with open(name, "w") as file:
+            file.write("\n".join(lines) + "\n")
+
+    run("pack", "holes", "rocks", "samples", "--out", "log")
+    assert f"{len(samples):,} samples" in run("compare", "log")
+    assert run("dump", "log").splitlines() == tables["samples"]
+
+    reached = {}
+    for piece in report("pieces", "log", "--height", height):
+        assert millimeters(piece["from_m"]) == reached.get(piece["hole"], 0), piece
+        reached[piece["hole"]] = millimeters(piece["to_m"])
+    assert reached == {name: length for name, _, _, length in holes}
+
+    grades = list(report("grades", "log", "--height", height, "--by-rock"))
+    assert sum(millimeters(row["length_m"]) for row in grades) == sum(reached.values())
+    return grades
+
+
+def whole_mine():
+    """2,000 holes and about 450,000 samples. Every result is 0.5%, so every grade has to be too."""
+    rng = random.Random(1)
+    holes, rocks, samples = [], [], []
+    for number in range(2000):
+        name, length = f"DDH-{number}", rng.randrange(100_000, 700_000)
+        holes.append((name, rng.randrange(3_000_000, 3_200_000), -rng.randrange(40, 91), length))
+        for top in range(0, length, 23_456):
+            rocks.append((name, top, min(top + 25_000, length), rng.choice(["andesite", "skarn"])))
+        for top in range(0, length, 2000):
+            samples.append((name, top, min(top + 2100, length), rng.choice([5000, 5000, -1, -2]), 1))
+            if rng.random() < 0.1:
+                samples.append((name, top, min(top + 3333, length), 5000, 2))
+
+    assert {row["cu_pct"] for row in check(holes, rocks, samples, "15")} <= {"0.5000", ""}
+
+
+def worst_hole():
+    """The longest hole, with 200,000 samples that each lie inside the one before."""
+    samples = [("X", 40 * at, LONGEST_HOLE - 40 * at, 1_000_000, at // 4) for at in range(200_000)]
+    grades = check([("X", -2**31, -89.99, LONGEST_HOLE)], [], samples, "0.1")
+    assert {(row["cu_pct"], row["coverage_pct"]) for row in grades} == {("100.0000", "100.0")}
+
+
+whole_mine()
+worst_hole()
