@@ -76,8 +76,10 @@ fn read_holes(file: cli.File) -> List<Hole> {
   holes.check_all(stored) catch e { fail bad_input(file, "{e.place}: {e.problem.message}") }
 }
 
-fn print(text: Str) {
-  io.with_stdout(add => add(text)) catch e {
+fn print(text: Str) { print_with(add => add(text)) }
+
+fn print_with(fill: fn(fn([u8]) fails io.Error) fails io.Error) {
+  io.with_stdout(fill) catch e {
     fail Failure { trouble: :output_lost, message: "the output is incomplete: {e}" }
   }
 }
@@ -144,16 +146,24 @@ fn compare(file: cli.File) {
   print("the readers agree on {comparison.summary(in_stet)}\n")
 }
 
+fn print_pieces(file: cli.File, options: Levels) {
+  log = read_holes(file)
+  print_with(add => reports.write_pieces(log, options.pit(), add))
+}
+
+fn print_grades(file: cli.File, options: Grades) {
+  log = read_holes(file)
+  grouping = Grouping { by_hole: options.by_hole, by_rock: options.by_rock }
+  print_with(add => reports.write_grades(log, options.levels.pit(), grouping, add))
+}
+
 fn run(command: Command) {
   match command {
     :pack(options) => pack(options)
     :dump(log, options) => print(tables.write(read_log(log), options.table))
     :compare(log) => compare(log)
-    :pieces(log, options) => print(reports.piece_table(read_holes(log), options.pit()))
-    :grades(log, options) => {
-      grouping = Grouping { by_hole: options.by_hole, by_rock: options.by_rock }
-      print(reports.grade_table(read_holes(log), options.levels.pit(), grouping))
-    }
+    :pieces(log, options) => print_pieces(log, options)
+    :grades(log, options) => print_grades(log, options)
   }
 }
 

@@ -7,14 +7,17 @@ import ./pieces
 import ./tables { meters }
 import ./tallies { Tally }
 
-pub fn piece_table(log: [Hole], pit: Pit) -> Text {
+// Both reports pass each row to `add` as it's made, since small steps can make them very long.
+pub fn write_pieces<E>(log: [Hole], pit: Pit, add: fn([u8]) fails E) {
   var out = csv.Writer.for_people(',', line_ending: :lf)
-  out.write_row([
+  write_row(edit out, add, [
     "hole", "from_m", "to_m", "level_m", "rock", "sample", "round", "status", "cu_ppm", "limit_ppm",
   ])
   for hole in log {
     for piece in pieces.cut(hole, pit) {
-      out.write_row(
+      write_row(
+        edit out,
+        add,
         [
           hole.name,
           meters(piece.from),
@@ -23,12 +26,15 @@ pub fn piece_table(log: [Hole], pit: Pit) -> Text {
           if piece.rock is some(at) { hole.rocks[at].name } else { "" },
           if piece.sample is some(at) { "{at + 1}" } else { "" },
           if piece.sample is some(at) { "{hole.samples[at].round}" } else { "" },
-        ] + copper_cells(piece.copper)
+        ] + copper_cells(piece.copper),
       )
     }
   }
+}
 
-  out.take_text()
+fn write_row<E>(edit out: csv.Writer, add: fn([u8]) fails E, cells: [Text]) {
+  out.write_row(cells)
+  add(out.take_text())
 }
 
 fn copper_cells(copper: Copper) -> List<Text> {
@@ -44,21 +50,21 @@ type Percent = Decimal(4)  // So its units are parts per million.
 type Coverage = Decimal(1)
 
 // Holes are in the log's order, levels go from the top down, and rocks are sorted by name.
-pub fn grade_table(log: [Hole], pit: Pit, grouping: Grouping) -> Text {
+pub fn write_grades<E>(log: [Hole], pit: Pit, grouping: Grouping, add: fn([u8]) fails E) {
   var out = csv.Writer.for_people(',', line_ending: :lf)
-  out.write_row(group_cells(grouping, "hole", "level_m", "rock") + tally_columns)
+  write_row(edit out, add, group_cells(grouping, "hole", "level_m", "rock") + tally_columns)
 
   var rows = grades.by_level(log, pit, grouping).entry_list()
   rows.sort_by(row => (row.key.hole else 0, -row.key.floor, row.key.rock else ""))
   for row in rows {
     hole = if row.key.hole is some(at) { log[at].name } else { "" }
-    out.write_row(
+    write_row(
+      edit out,
+      add,
       group_cells(grouping, hole, meters(row.key.floor), row.key.rock else "")
-        + tally_cells(row.value)
+        + tally_cells(row.value),
     )
   }
-
-  out.take_text()
 }
 
 fn group_cells(grouping: Grouping, hole: Str, level: Str, rock: Str) -> List<Text> {

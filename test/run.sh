@@ -22,6 +22,15 @@ example=$(dirname "$0")/../example
 expect_exit 0 "$PROGRAM" pack "$example/holes.csv" "$example/rocks.csv" "$example/samples.csv" --out log
 test "$(head -c 4 log)" = DCL1
 
+expect_exit 0 "$PROGRAM" grades log --height 15
+expect_text out '1185.000,0.4393,93.3,'
+
+# A report that can't be written doesn't pass for a finished one.
+if [ -w /dev/full ]; then
+  expect_exit 3 sh -c '"$PROGRAM" grades log --height 15 > /dev/full'
+  expect_text err 'the output is incomplete'
+fi
+
 expect_exit 3 "$PROGRAM" pack "$example/holes.csv" "$example/rocks.csv" "$example/samples.csv" --out no/log
 expect_text err 'no such file or folder'
 
