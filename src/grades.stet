@@ -64,24 +64,20 @@ spec fn tally_of(totals: Map<Group, Tally>, group: Group) -> Tally {
 
 // A group's tally gains just its own parts, each weighted by its length.
 spec fn has_gained(before: Tally, after: Tally, parts: [Part], group: Group) -> Bool {
-  after.metal == before.metal + parts.sum(part => share(part, group) * half_ppm(part.piece.copper))
-    and after.measured
-      == before.measured
-        + parts.sum(part => if part.piece.copper is :measured(_) { share(part, group) } else { 0 })
-    and after.below_limit
-      == before.below_limit + parts.sum(part => if part.piece.copper is :below_limit(_) {
-        share(part, group)
-      } else {
-        0
-      })
-    and after.lost
-      == before.lost
-        + parts.sum(part => if part.piece.copper is :lost { share(part, group) } else { 0 })
-    and after.untested
-      == before.untested
-        + parts.sum(part => if part.piece.copper is :untested { share(part, group) } else { 0 })
+  metal = parts.sum(part => share(part, group, true) * half_ppm(part.piece.copper))
+  measured = parts.sum(part => share(part, group, part.piece.copper is :measured(_)))
+  below_limit = parts.sum(part => share(part, group, part.piece.copper is :below_limit(_)))
+  lost = parts.sum(part => share(part, group, part.piece.copper is :lost))
+  untested = parts.sum(part => share(part, group, part.piece.copper is :untested))
+
+  after.metal == before.metal + metal
+    and after.measured == before.measured + measured
+    and after.below_limit == before.below_limit + below_limit
+    and after.lost == before.lost + lost
+    and after.untested == before.untested + untested
 }
 
-spec fn share(part: Part, group: Group) -> Int {
-  if part.group == group { part.piece.to - part.piece.from } else { 0 }
+// The length that a part gives to a group, if it's of the kind that's being added up.
+spec fn share(part: Part, group: Group, is_of_kind: Bool) -> Int {
+  if part.group == group and is_of_kind { part.piece.to - part.piece.from } else { 0 }
 }
