@@ -22,3 +22,22 @@ SPEC.md is a brief, so these were decided without the owner.
 4. Each millimeter of core counts toward the one level of the pit that it lies in.
 5. A grade is weighted by length, and the lengths beside it account for all of the core.
 6. The new reader finds just what the old one does, and a damaged log never yields a grade.
+
+## Other rules that a user would notice
+- A positive dip is a hole that's drilled upward, so a table that writes down as positive has to be
+  converted first.
+- A level includes its floor, so a horizontal hole that runs along a floor is in the level above it.
+- Grades are weighted by length along the hole, and not by height or density.
+- A `cu_ppm` of 0 is a measurement of no copper. A blank one is refused.
+- A number with too many decimal places is refused, and never rounded.
+- The log's fields limit a hole to 16,777.215 m, a name to 255 bytes and a round to 65,535.
+- Every column has to be there, in any order and any case. Other columns are ignored, and so are
+  spaces around a cell. Names of holes and rocks are compared exactly, including their case.
+- One record that makes no sense, such as an unknown code or an interval past the end of its hole,
+  stops `pack`, `pieces` and `grades`. `dump` and `compare` still read such a log.
+- `pack` replaces the file that `--out` names, all at once, unless it's one of the tables.
+- `grades` lists holes in the log's order, levels from the top down, and rocks by name. A level that
+  no hole reaches has no row, and core with no logged rock has a blank rock.
+- In `pieces`, `sample` counts from 1 within its hole, in the order that `dump` prints.
+- `pieces` and `grades` put a ' before a name that a spreadsheet would run as a formula, and may put
+  quotes around every cell of a row that has a minus sign. `dump` adds no such mark.
