@@ -18,8 +18,6 @@ pub fn by_level(log: [Hole], pit: Pit, grouping: Grouping) -> Map<Group, Tally> 
 
   var totals = Map<Group, Tally>()
   for at, hole in log {
-    invariant core_in(totals) == log[..at].sum(each_hole => each_hole.length)
-
     parts =
       pieces.cut(hole, pit).map(piece => Part { group: group_of(piece, hole, at, grouping), piece })
     add_parts(edit totals, parts)

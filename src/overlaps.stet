@@ -97,6 +97,8 @@ fn merge(
   var runs = List<Run>(), depth: Depth = 0, earlier_at = 0, later_at = 0
   while depth < length {
     invariant reach(runs, depth) and depth <= length
+
+    // A winner of one half that beats the other half's winner beats all of both halves.
     invariant every run in runs { is_right(run, intervals, low, high) }
     invariant is_at(earlier, earlier_at, depth, length) and is_at(later, later_at, depth, length)
 
