@@ -12,8 +12,13 @@ const billion = 1_000_000_000
 pub data Course { collar: i32, rise: Rise }
 pub type Rise = Int where -billion <= it <= billion
 
-pub fn Course.of(hole: Hole) -> Course { Course { collar: hole.collar, rise: rise_of(hole.dip) } }
+pub fn Course.of(hole: Hole) -> Course {
+  claim result.collar == hole.collar and result.rise == rise_of(hole.dip)
 
+  Course { collar: hole.collar, rise: rise_of(hole.dip) }
+}
+
+// Its value isn't proved, but levels.tests checks it at every dip.
 fn rise_of(dip: Dip) -> Rise {
   sine = (F64(dip) / 100.0).to_radians().sin()
   (sine * F64(billion)).round().to_int(-billion, billion) else panic("a sine is from -1 to 1")
