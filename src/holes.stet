@@ -42,6 +42,11 @@ pub table Problem | message: Str {
 
 // Returns a hole with no intervals yet.
 pub fn Hole.start(stored: raw.Hole) -> Hole {
+  claim succeeds == is_valid_head(stored)
+  claim if succeeds {
+    has_head(result, stored) and result.rocks == [] and result.samples == []
+  }
+
   name = check_name(stored.name)
   dip = Dip.of(stored.dip) else fail Problem.bad_dip
   if stored.length == 0 { fail Problem.no_length }
@@ -49,17 +54,24 @@ pub fn Hole.start(stored: raw.Hole) -> Hole {
 }
 
 pub fn Hole.add_rock(edit self, stored: raw.Rock) {
+  claim succeeds == is_valid_rock(stored, @length)
+
   check_interval(stored.from, stored.to, @length)
   @rocks.push(Rock { from: stored.from, to: stored.to, name: check_name(stored.name) })
 }
 
 pub fn Hole.add_sample(edit self, stored: raw.Sample) {
+  claim succeeds == is_valid_sample(stored, @length)
+
   check_interval(stored.from, stored.to, @length)
   copper = copper_of(stored)
   @samples.push(Sample { from: stored.from, to: stored.to, copper, round: stored.round })
 }
 
 fn check_name(bytes: [u8]) -> Text {
+  claim succeeds == is_valid_name(bytes)
+  claim if succeeds { result.bytes == bytes }
+
   name = bytes.utf8() else fail Problem.bad_name
   if name.is_blank() or name.chars.any(char => char.is_unsafe_to_print()) { fail Problem.bad_name }
   name
@@ -91,20 +103,39 @@ fn copper_of(stored: raw.Sample) -> Copper {
 pub data BadRecord { place: Text, problem: Problem }
 
 pub fn check_all(log: [raw.Hole]) -> List<Hole> {
+  // A log is accepted exactly if every record in it makes sense.
+  claim succeeds == is_valid_log(log)
+
+  // Every hole, rock and sample is carried over unchanged and in order, and none is added.
+  claim if succeeds { carries_all(result, log) }
+
   var holes = List<Hole>(), names = Set<Text>()
   for index, stored in log {
+    invariant is_valid_log(log[..index]) and carries_all(holes, log[..index])
+    invariant every name: Text {
+      names.has(name) == any done in holes { done.name == name }
+    }
+
     place = "hole {index + 1} ({stored.name.utf8_lossy()})"
     var hole = Hole.start(stored) catch problem { fail BadRecord { place, problem } }
     if names.has(hole.name) { fail BadRecord { place, problem: :repeated_name } }
     names.add(hole.name)
 
     for at, rock in stored.rocks {
+      invariant has_head(hole, stored) and hole.samples == []
+      invariant carries_rocks(hole.rocks, stored.rocks[..at])
+      invariant every done in stored.rocks[..at] { is_valid_rock(done, stored.length) }
+
       hole.add_rock(rock) catch problem {
         fail BadRecord { place: "{place}, rock {at + 1}", problem }
       }
     }
 
     for at, sample in stored.samples {
+      invariant has_head(hole, stored) and carries_rocks(hole.rocks, stored.rocks)
+      invariant carries_samples(hole.samples, stored.samples[..at])
+      invariant every done in stored.samples[..at] { is_valid_sample(done, stored.length) }
+
       hole.add_sample(sample) catch problem {
         fail BadRecord { place: "{place}, sample {at + 1}", problem }
       }
@@ -114,4 +145,78 @@ pub fn check_all(log: [raw.Hole]) -> List<Hole> {
   }
 
   holes
+}
+
+// The rest of this file states the rules. Their numbers are written out, and not taken from above.
+
+spec fn is_valid_log(log: [raw.Hole]) -> Bool {
+  (every hole in log { is_valid_hole(hole) }) and every at in 0..log.size {
+    every earlier in 0..at { log[earlier].name != log[at].name }
+  }
+}
+
+spec fn is_valid_hole(hole: raw.Hole) -> Bool {
+  is_valid_head(hole)
+    and (every rock in hole.rocks { is_valid_rock(rock, hole.length) })
+    and every sample in hole.samples { is_valid_sample(sample, hole.length) }
+}
+
+spec fn is_valid_head(hole: raw.Hole) -> Bool {
+  is_valid_name(hole.name) and -9000 <= hole.dip <= 9000 and hole.length > 0
+}
+
+spec fn is_valid_rock(rock: raw.Rock, length: Int) -> Bool {
+  rock.from < rock.to <= length and is_valid_name(rock.name)
+}
+
+spec fn is_valid_sample(sample: raw.Sample, length: Int) -> Bool {
+  sample.from < sample.to <= length
+    and -3 <= sample.copper <= 1_000_000
+    and sample.limit <= 1_000_000
+    and (sample.copper != -3 or sample.limit > 0)
+}
+
+spec fn is_valid_name(bytes: [u8]) -> Bool {
+  bytes.utf8() is some(name)
+    and not name.is_blank()
+    and every char in name.chars { not char.is_unsafe_to_print() }
+}
+
+spec fn carries_all(holes: [Hole], log: [raw.Hole]) -> Bool {
+  holes.size == log.size and every at, hole in holes {
+    has_head(hole, log[at])
+      and carries_rocks(hole.rocks, log[at].rocks)
+      and carries_samples(hole.samples, log[at].samples)
+  }
+}
+
+spec fn has_head(hole: Hole, stored: raw.Hole) -> Bool {
+  hole.name.bytes == stored.name
+    and hole.collar == stored.collar
+    and hole.dip == stored.dip
+    and hole.length == stored.length
+}
+
+spec fn carries_rocks(rocks: [Rock], stored: [raw.Rock]) -> Bool {
+  rocks.size == stored.size and every at, rock in rocks {
+    rock.from == stored[at].from and rock.to == stored[at].to and rock.name.bytes == stored[at].name
+  }
+}
+
+spec fn carries_samples(samples: [Sample], stored: [raw.Sample]) -> Bool {
+  samples.size == stored.size and every at, sample in samples {
+    sample.from == stored[at].from
+      and sample.to == stored[at].to
+      and sample.round == stored[at].round
+      and is_copper_of(sample.copper, stored[at])
+  }
+}
+
+spec fn is_copper_of(copper: Copper, stored: raw.Sample) -> Bool {
+  match copper {
+    :measured(ppm) => stored.copper == ppm
+    :lost => stored.copper == -1
+    :untested => stored.copper == -2
+    :below_limit(limit) => stored.copper == -3 and stored.limit == limit
+  }
 }

@@ -31,6 +31,11 @@ test "a record that makes no sense is found by its place" {
     problem: :repeated_name,
   }
 
+  expect check_all([raw.Hole { ..stored_hole(), dip: 9001 }]) fails BadRecord {
+    place: "hole 1 (A)",
+    problem: :bad_dip,
+  }
+
   rock = raw.Rock { from: 4, to: 4, name: copy "AND".bytes }
   expect check_all([raw.Hole { ..stored_hole(), rocks: [rock] }]) fails BadRecord {
     place: "hole 1 (A), rock 1",
