@@ -26,6 +26,7 @@ pub spec fn holes_bytes(holes: [raw.Hole]) -> [u8] {
 }
 
 pub spec fn hole_bytes(hole: raw.Hole) -> [u8] {
+  opaque
   head_bytes(hole) + hole.rocks.flat_map(rock_bytes) + hole.samples.flat_map(sample_bytes)
 }
 
@@ -39,10 +40,12 @@ pub spec fn head_bytes(hole: raw.Hole) -> [u8] {
 }
 
 pub spec fn rock_bytes(rock: raw.Rock) -> [u8] {
+  opaque
   u24_bytes(rock.from) + u24_bytes(rock.to) + name_bytes(rock.name)
 }
 
 pub spec fn sample_bytes(sample: raw.Sample) -> [u8] {
+  opaque
   u24_bytes(sample.from)
     + u24_bytes(sample.to)
     + i32_bytes(sample.copper)

@@ -16,6 +16,11 @@ pub fn read(log: [u8]) -> List<raw.Hole> {
   // Every byte of a log that's accepted is accounted for, each in the field that the layout gives.
   claim if succeeds { layout.is_log_of(log, result) }
 
+  // Every log that follows the layout is accepted, and gives just the holes that it holds.
+  claim every stored: List<raw.Hole> {
+    if layout.is_log_of(log, stored) { succeeds and result == stored }
+  }
+
   if not log.starts_with(magic) { fail Damage.not_a_log }
   if log.size < magic.size + checksum_size { fail Damage.cut_short }
   end = log.size - checksum_size
@@ -33,12 +38,31 @@ fn read_holes(edit input: Cursor) -> List<raw.Hole> {
     layout.fits(result) and old input.rest == layout.holes_bytes(result) + input.rest
   }
 
+  claim every stored: List<raw.Hole> {
+    if layout.fits(stored) and (old input.rest).starts_with(layout.holes_bytes(stored)) {
+      succeeds and result == stored
+    }
+  }
+
   count = read_u32(edit input)
   var holes = List<raw.Hole>()
   for at in 0..count {
     invariant holes.size == at and layout.fits(holes)
     invariant old input.rest
       == layout.u32_bytes(count) + holes.flat_map(layout.hole_bytes) + input.rest
+    invariant every stored: List<raw.Hole> {
+      if layout.fits(stored) and (old input.rest).starts_with(layout.holes_bytes(stored)) {
+        count == stored.size and holes == stored[..at]
+      }
+    }
+
+    prove every stored: List<raw.Hole> {
+      if layout.fits(stored) and (old input.rest).starts_with(layout.holes_bytes(stored)) {
+        input.rest.starts_with(layout.hole_bytes(stored[at]))
+      }
+    } by {
+      comes_next(old input.rest, layout.u32_bytes(count), stored, at, input.rest, layout.hole_bytes)
+    }
 
     holes.push(read_hole(edit input))
   }
@@ -49,6 +73,12 @@ fn read_holes(edit input: Cursor) -> List<raw.Hole> {
 fn read_hole(edit input: Cursor) -> raw.Hole {
   claim if succeeds {
     layout.hole_fits(result) and old input.rest == layout.hole_bytes(result) + input.rest
+  }
+
+  claim every stored: raw.Hole {
+    if layout.hole_fits(stored) and (old input.rest).starts_with(layout.hole_bytes(stored)) {
+      succeeds and result == stored
+    }
   }
 
   name = read_name(edit input)
@@ -67,9 +97,20 @@ fn read_rocks(edit input: Cursor, count: u32) -> List<raw.Rock> {
     result.size == count and old input.rest == result.flat_map(layout.rock_bytes) + input.rest
   }
 
+  claim every stored: List<raw.Rock> {
+    if stored.size == count and (old input.rest).starts_with(stored.flat_map(layout.rock_bytes)) {
+      succeeds and result == stored
+    }
+  }
+
   var rocks = List<raw.Rock>()
   for at in 0..count {
     invariant rocks.size == at and old input.rest == rocks.flat_map(layout.rock_bytes) + input.rest
+    invariant every stored: List<raw.Rock> {
+      if stored.size == count and (old input.rest).starts_with(stored.flat_map(layout.rock_bytes)) {
+        rocks == stored[..at]
+      }
+    }
 
     rocks.push(read_rock(edit input))
   }
@@ -82,10 +123,31 @@ fn read_samples(edit input: Cursor, count: u32) -> List<raw.Sample> {
     result.size == count and old input.rest == result.flat_map(layout.sample_bytes) + input.rest
   }
 
+  claim every stored: List<raw.Sample> {
+    if stored.size == count and (old input.rest).starts_with(stored.flat_map(layout.sample_bytes)) {
+      succeeds and result == stored
+    }
+  }
+
   var samples = List<raw.Sample>()
   for at in 0..count {
     invariant samples.size == at
       and old input.rest == samples.flat_map(layout.sample_bytes) + input.rest
+    invariant every stored: List<raw.Sample> {
+      if stored.size == count
+          and (old input.rest).starts_with(stored.flat_map(layout.sample_bytes)) {
+        samples == stored[..at]
+      }
+    }
+
+    prove every stored: List<raw.Sample> {
+      if stored.size == count
+          and (old input.rest).starts_with(stored.flat_map(layout.sample_bytes)) {
+        input.rest.starts_with(layout.sample_bytes(stored[at]))
+      }
+    } by {
+      comes_next(old input.rest, [], stored, at, input.rest, layout.sample_bytes)
+    }
 
     samples.push(read_sample(edit input))
   }
@@ -95,12 +157,18 @@ fn read_samples(edit input: Cursor, count: u32) -> List<raw.Sample> {
 
 fn read_rock(edit input: Cursor) -> raw.Rock {
   claim if succeeds { old input.rest == layout.rock_bytes(result) + input.rest }
+  claim every stored: raw.Rock {
+    if (old input.rest).starts_with(layout.rock_bytes(stored)) { succeeds and result == stored }
+  }
 
   raw.Rock { from: read_u24(edit input), to: read_u24(edit input), name: read_name(edit input) }
 }
 
 fn read_sample(edit input: Cursor) -> raw.Sample {
   claim if succeeds { old input.rest == layout.sample_bytes(result) + input.rest }
+  claim every stored: raw.Sample {
+    if (old input.rest).starts_with(layout.sample_bytes(stored)) { succeeds and result == stored }
+  }
 
   raw.Sample {
     from: read_u24(edit input),
@@ -113,6 +181,9 @@ fn read_sample(edit input: Cursor) -> raw.Sample {
 
 fn read_name(edit input: Cursor) -> raw.Name {
   claim if succeeds { old input.rest == layout.name_bytes(result) + input.rest }
+  claim every stored: raw.Name {
+    if (old input.rest).starts_with(layout.name_bytes(stored)) { succeeds and result == stored }
+  }
 
   size = input.u8()
   copy input.bytes(size)
@@ -120,30 +191,60 @@ fn read_name(edit input: Cursor) -> raw.Name {
 
 fn read_u16(edit input: Cursor) -> u16 {
   claim if succeeds { old input.rest == layout.u16_bytes(result) + input.rest }
+  claim every stored: u16 {
+    if (old input.rest).starts_with(layout.u16_bytes(stored)) { succeeds and result == stored }
+  }
 
   input.le16()
 }
 
 fn read_u24(edit input: Cursor) -> raw.U24 {
   claim if succeeds { old input.rest == layout.u24_bytes(result) + input.rest }
+  claim every stored: raw.U24 {
+    if (old input.rest).starts_with(layout.u24_bytes(stored)) { succeeds and result == stored }
+  }
 
   input.le24()
 }
 
 fn read_u32(edit input: Cursor) -> u32 {
   claim if succeeds { old input.rest == layout.u32_bytes(result) + input.rest }
+  claim every stored: u32 {
+    if (old input.rest).starts_with(layout.u32_bytes(stored)) { succeeds and result == stored }
+  }
 
   input.le32()
 }
 
 fn read_i16(edit input: Cursor) -> i16 {
   claim if succeeds { old input.rest == layout.i16_bytes(result) + input.rest }
+  claim every stored: i16 {
+    if (old input.rest).starts_with(layout.i16_bytes(stored)) { succeeds and result == stored }
+  }
 
   i16.wrap(read_u16(edit input))
 }
 
 fn read_i32(edit input: Cursor) -> i32 {
   claim if succeeds { old input.rest == layout.i32_bytes(result) + input.rest }
+  claim every stored: i32 {
+    if (old input.rest).starts_with(layout.i32_bytes(stored)) { succeeds and result == stored }
+  }
 
   i32.wrap(read_u32(edit input))
+}
+
+// Once the records before `at` have been read, the one at `at` is next.
+proof fn comes_next<T: Exact>(
+  whole: [u8],
+  head: [u8],
+  records: [T],
+  at: Int,
+  rest: [u8],
+  bytes_of: fn(T) -> List<u8>,
+) {
+  require 0 <= at < records.size
+  require whole.starts_with(head + records.flat_map(bytes_of))
+  require whole == head + records[..at].flat_map(bytes_of) + rest
+  claim rest.starts_with(bytes_of(records[at]))
 }
