@@ -31,6 +31,22 @@ pub spec fn lies_in(course: Course, depth: Int, pit: Pit, floor: Int) -> Bool {
     and 2 * billion * floor <= middle < 2 * billion * (floor + pit.height)
 }
 
+// The floor of the level that holds the millimeter that starts at `depth`.
+pub spec fn floor_at(course: Course, depth: Int, pit: Pit) -> Int {
+  opaque
+
+  claim lies_in(course, depth, pit, result)
+
+  above_datum = 2 * billion * (course.collar - pit.datum) + (2 * depth + 1) * course.rise
+  pit.datum + above_datum.floor_div(2 * billion * pit.height) * pit.height
+}
+
+// No millimeter lies in two levels.
+pub proof fn only_one_level(course: Course, depth: Int, pit: Pit, floor: Int) {
+  require lies_in(course, depth, pit, floor)
+  claim floor == floor_at(course, depth, pit)
+}
+
 // The level that a hole is in, and the depth at which it leaves that level or ends.
 pub data Crossing { floor: Int, to: Depth }
 

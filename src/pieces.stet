@@ -62,14 +62,14 @@ fn sample_interval(sample: Sample) -> Interval {
 
 // The rest of this file states the rules, one millimeter at a time.
 
-spec fn reach(pieces: [Piece], end: Int) -> Bool {
+pub spec fn reach(pieces: [Piece], end: Int) -> Bool {
   if pieces.size == 0 { return end == 0 }
   pieces[0].from == 0
     and pieces[pieces.size - 1].to == end
     and every at in 1..pieces.size { pieces[at - 1].to == pieces[at].from }
 }
 
-spec fn is_right(piece: Piece, hole: Hole, course: Course, pit: Pit) -> Bool {
+pub spec fn is_right(piece: Piece, hole: Hole, course: Course, pit: Pit) -> Bool {
   has_copper_of_sample(piece, hole.samples)
     and (every depth in piece.from..piece.to { levels.lies_in(course, depth, pit, piece.floor) })
     and (every depth in piece.from..piece.to { rock_counts(hole.rocks, depth, piece.rock) })
@@ -112,6 +112,53 @@ spec fn has_result(sample: Sample) -> Bool { sample.copper is :measured(_) | :be
 spec fn replaces(sample: Sample, other: Sample, is_listed_later: Bool) -> Bool {
   if has_result(sample) != has_result(other) { return has_result(sample) }
   sample.round > other.round or (sample.round == other.round and is_listed_later)
+}
+
+// The rock that counts at this depth.
+pub spec fn counted_rock(rocks: [Rock], depth: Int) -> Size? {
+  opaque
+
+  claim rock_counts(rocks, depth, result)
+
+  last = rocks.last() else return none
+  if last.from <= depth < last.to {
+    rocks.size - 1
+  } else {
+    counted_rock(rocks[..rocks.size - 1], depth)
+  }
+}
+
+// The sample that counts at this depth.
+spec fn counted_sample(samples: [Sample], depth: Int) -> Size? {
+  opaque
+
+  claim sample_counts(samples, depth, result)
+
+  last = samples.last() else return none
+  earlier = counted_sample(samples[..samples.size - 1], depth)
+  if not covers(last, depth) { return earlier }
+  if earlier is some(at) and not replaces(last, samples[at], true) { at } else { samples.size - 1 }
+}
+
+pub spec fn counted_copper(samples: [Sample], depth: Int) -> Copper {
+  if counted_sample(samples, depth) is some(at) { samples[at].copper } else { :untested }
+}
+
+// The rules leave no choice: each millimeter has one level, one rock and one sample that counts.
+pub proof fn the_rules_leave_no_choice(
+  piece: Piece,
+  hole: Hole,
+  course: Course,
+  pit: Pit,
+  depth: Int,
+) {
+  require is_right(piece, hole, course, pit), piece.from <= depth < piece.to
+  claim piece.floor == levels.floor_at(course, depth, pit)
+  claim piece.rock == counted_rock(hole.rocks, depth)
+  claim piece.sample == counted_sample(hole.samples, depth)
+  claim piece.copper == counted_copper(hole.samples, depth)
+
+  levels.only_one_level(course, depth, pit, piece.floor)
 }
 
 // Adding a retest to the log changes nothing outside the depths that it covers.
