@@ -1,6 +1,6 @@
 // Adds up the pieces of every hole by the level that they lie in.
-import ./holes { Hole }
-import ./levels { Pit }
+import ./holes { Copper, Depth, Hole }
+import ./levels { Course, Pit }
 import ./pieces { Piece }
 import ./tallies { Tally, half_ppm }
 
@@ -10,20 +10,69 @@ pub data Grouping { by_hole: Bool = false, by_rock: Bool = false }
 // the grouping asks for them, and `rock` is also none where no rock was logged.
 pub data Group { hole: Size?, floor: Int, rock: Text? }
 
-data Part { group: Group, piece: Piece }
-
 pub fn by_level(log: [Hole], pit: Pit, grouping: Grouping) -> Map<Group, Tally> {
   // Every millimeter that was drilled is counted once.
   claim core_in(result) == log.sum(hole => hole.length)
 
+  // Each figure of each group is the sum over just the millimeters that belong to that group.
+  claim every cell: Cell {
+    total(result, cell) == from_holes(log, log.size, pit, grouping, cell)
+  }
+
+  // No group is listed without core.
+  claim all_have_core(result)
+
   var totals = Map<Group, Tally>()
   for at, hole in log {
-    parts =
-      pieces.cut(hole, pit).map(piece => Part { group: group_of(piece, hole, at, grouping), piece })
-    add_parts(edit totals, parts)
+    invariant core_in(totals) == log[..at].sum(done => done.length)
+    invariant all_have_core(totals)
+    invariant every cell: Cell {
+      total(totals, cell) == from_holes(log, at, pit, grouping, cell)
+    }
+
+    add_hole(edit totals, hole, at, pit, grouping)
   }
 
   totals
+}
+
+fn add_hole(
+  edit totals: Map<Group, Tally>,
+  hole: Hole,
+  hole_at: Size,
+  pit: Pit,
+  grouping: Grouping,
+) {
+  claim if all_have_core(old totals) { all_have_core(totals) }
+  claim core_in(totals) == core_in(old totals) + hole.length
+  claim every cell: Cell {
+    total(totals, cell)
+      == total(old totals, cell) + from_hole(hole, hole_at, hole.length, pit, grouping, cell)
+  }
+
+  cut = pieces.cut(hole, pit)
+  spec var depth = 0
+  for at, piece in cut {
+    invariant depth == if at == 0 { 0 } else { cut[at - 1].to }
+    invariant core_in(totals) == core_in(old totals) + depth
+    invariant if all_have_core(old totals) { all_have_core(totals) }
+    invariant every cell: Cell {
+      total(totals, cell)
+        == total(old totals, cell) + from_hole(hole, hole_at, depth, pit, grouping, cell)
+    }
+
+    group = group_of(piece, hole, hole_at, grouping)
+    prove every cell: Cell {
+      from_hole(hole, hole_at, piece.to, pit, grouping, cell)
+        == from_hole(hole, hole_at, piece.from, pit, grouping, cell)
+          + from_core(group, piece.to - piece.from, piece.copper, cell)
+    } by {
+      piece_adds_its_millimeters(piece, piece.to, hole, hole_at, pit, grouping, cell)
+    }
+
+    add_core(edit totals, group, piece.to - piece.from, piece.copper)
+    spec depth = piece.to
+  }
 }
 
 fn group_of(piece: Piece, hole: Hole, hole_at: Size, grouping: Grouping) -> Group {
@@ -34,48 +83,124 @@ fn group_of(piece: Piece, hole: Hole, hole_at: Size, grouping: Grouping) -> Grou
   }
 }
 
-fn add_parts(edit totals: Map<Group, Tally>, parts: [Part]) {
-  claim core_in(totals) == core_in(old totals) + parts.sum(part => part.piece.to - part.piece.from)
-  claim every group: Group {
-    has_gained(tally_of(old totals, group), tally_of(totals, group), parts, group)
+fn add_core(edit totals: Map<Group, Tally>, group: Group, length: Depth, copper: Copper) {
+  claim if all_have_core(old totals) and length > 0 { all_have_core(totals) }
+  claim core_in(totals) == core_in(old totals) + length
+  claim every cell: Cell {
+    total(totals, cell) == total(old totals, cell) + from_core(group, length, copper, cell)
   }
 
-  for at, part in parts {
-    invariant core_in(totals)
-      == core_in(old totals) + parts[..at].sum(done => done.piece.to - done.piece.from)
-    invariant every group: Group {
-      has_gained(tally_of(old totals, group), tally_of(totals, group), parts[..at], group)
-    }
+  edit tally = totals.get_or_insert(group, Tally())
+  tally = tally.plus(length, copper)
+}
 
-    edit tally = totals.get_or_insert(part.group, Tally())
-    tally = tally.plus(part.piece.to - part.piece.from, part.piece.copper)
+// The rest of this file states the rules, one millimeter at a time.
+
+spec fn core_of(tally: Tally) -> Int {
+  tally.measured + tally.below_limit + tally.lost + tally.untested
+}
+
+spec fn core_in(totals: Map<Group, Tally>) -> Int { totals.values().sum(core_of) }
+
+spec fn all_have_core(totals: Map<Group, Tally>) -> Bool {
+  every _, tally in totals { core_of(tally) > 0 }
+}
+
+// One figure of one group's tally.
+data Cell { group: Group, figure: Figure }
+type Figure = measured | below_limit | lost | untested | metal
+
+spec fn total(totals: Map<Group, Tally>, cell: Cell) -> Int {
+  tally = totals.get(cell.group) else return 0
+  match cell.figure {
+    :measured => tally.measured
+    :below_limit => tally.below_limit
+    :lost => tally.lost
+    :untested => tally.untested
+    :metal => tally.metal
   }
 }
 
-spec fn core_in(totals: Map<Group, Tally>) -> Int {
-  totals.values().sum(tally => tally.measured + tally.below_limit + tally.lost + tally.untested)
+// What the first `count` holes add to a cell.
+spec fn from_holes(log: [Hole], count: Int, pit: Pit, grouping: Grouping, cell: Cell) -> Int {
+  require 0 <= count <= log.size
+
+  range_list(0, count).sum(at => from_hole(log[at], at, log[at].length, pit, grouping, cell))
 }
 
-spec fn tally_of(totals: Map<Group, Tally>, group: Group) -> Tally {
-  totals.get(group) else Tally()
+// What a hole's millimeters add to a cell, from its collar down to `end`.
+spec fn from_hole(
+  hole: Hole,
+  hole_at: Int,
+  end: Int,
+  pit: Pit,
+  grouping: Grouping,
+  cell: Cell,
+) -> Int {
+  range_list(0, end).sum(depth => {
+    copper = pieces.counted_copper(hole.samples, depth)
+    is_own = belongs(hole, hole_at, depth, pit, grouping, cell.group)
+    if is_own { share(copper, cell.figure) } else { 0 }
+  })
 }
 
-// A group's tally gains just its own parts, each weighted by its length.
-spec fn has_gained(before: Tally, after: Tally, parts: [Part], group: Group) -> Bool {
-  metal = parts.sum(part => share(part, group, true) * half_ppm(part.piece.copper))
-  measured = parts.sum(part => share(part, group, part.piece.copper is :measured(_)))
-  below_limit = parts.sum(part => share(part, group, part.piece.copper is :below_limit(_)))
-  lost = parts.sum(part => share(part, group, part.piece.copper is :lost))
-  untested = parts.sum(part => share(part, group, part.piece.copper is :untested))
+// The millimeter at `depth` is in the group's level, and in its hole and rock if they're asked for.
+spec fn belongs(
+  hole: Hole,
+  hole_at: Int,
+  depth: Int,
+  pit: Pit,
+  grouping: Grouping,
+  group: Group,
+) -> Bool {
+  is_in_level = group.floor == levels.floor_at(Course.of(hole), depth, pit)
+  is_in_hole = match group.hole {
+    some(at) => grouping.by_hole and at == hole_at
+    none => not grouping.by_hole
+  }
 
-  after.metal == before.metal + metal
-    and after.measured == before.measured + measured
-    and after.below_limit == before.below_limit + below_limit
-    and after.lost == before.lost + lost
-    and after.untested == before.untested + untested
+  is_in_rock = match pieces.counted_rock(hole.rocks, depth) {
+    some(at) if grouping.by_rock => group.rock == hole.rocks[at].name
+    else => group.rock is none
+  }
+
+  is_in_level and is_in_hole and is_in_rock
 }
 
-// The length that a part gives to a group, if it's of the kind that's being added up.
-spec fn share(part: Part, group: Group, is_of_kind: Bool) -> Int {
-  if part.group == group and is_of_kind { part.piece.to - part.piece.from } else { 0 }
+// What one millimeter adds to a figure. Lost or untested core adds only to its own length.
+spec fn share(copper: Copper, figure: Figure) -> Int {
+  match figure {
+    :measured => if copper is :measured(_) { 1 } else { 0 }
+    :below_limit => if copper is :below_limit(_) { 1 } else { 0 }
+    :lost => if copper is :lost { 1 } else { 0 }
+    :untested => if copper is :untested { 1 } else { 0 }
+    :metal => half_ppm(copper)
+  }
+}
+
+// What a length of one group's core adds to a cell.
+spec fn from_core(group: Group, length: Int, copper: Copper, cell: Cell) -> Int {
+  if group == cell.group { length * share(copper, cell.figure) } else { 0 }
+}
+
+// A piece's millimeters are all alike, so those down to `end` can be added at once.
+proof fn piece_adds_its_millimeters(
+  piece: Piece,
+  end: Int,
+  hole: Hole,
+  hole_at: Size,
+  pit: Pit,
+  grouping: Grouping,
+  cell: Cell,
+) {
+  require pieces.is_right(piece, hole, Course.of(hole), pit), piece.from <= end <= piece.to
+  decreases end
+  claim from_hole(hole, hole_at, end, pit, grouping, cell)
+    == from_hole(hole, hole_at, piece.from, pit, grouping, cell)
+      + from_core(group_of(piece, hole, hole_at, grouping), end - piece.from, piece.copper, cell)
+
+  if end > piece.from {
+    piece_adds_its_millimeters(piece, end - 1, hole, hole_at, pit, grouping, cell)
+    pieces.the_rules_leave_no_choice(piece, hole, Course.of(hole), pit, end - 1)
+  }
 }
