@@ -7,10 +7,35 @@ import ./grades { Grouping }
 import ./holes { Hole }
 import ./legacy { Legacy }
 import ./levels { Pit }
+import ./pieces
 import ./raw
 import ./reader
 import ./reports
 import ./tables
+
+// Holes are only ever cut, for pieces or for grades, once the reader and the check have both passed
+// their log, with nothing changed in between. So a log that either one refuses yields no figure.
+claim before pieces.cut(hole, _) {
+  last reader.read(_) returned stored
+    and last holes.check_all(given) returned checked
+    and given == stored
+    and checked.has(hole)
+}
+
+// Grades are worked out from all of those holes.
+claim before grades.by_level(log, _, _) {
+  last holes.check_all(_) returned checked and checked == log
+}
+
+// Nothing is saved but a log in which the new reader found just the records of the tables.
+claim before io.save(_, bytes, _) {
+  last tables.Draft.finish(_) returned stored
+    and last reader.read(log) returned found
+    and log == bytes
+    and found == stored
+}
+
+claim never uses files except [files.read, io.save]
 
 // Turns copper drilling logs into grades for each level of a pit.
 type Command =
