@@ -191,18 +191,22 @@ test "a damaged log yields no grade" with scenarios {
   })
 }
 
-test "pack and grades match a model that looks at each millimeter" (
+// Returns a report's rows, without its header or the quotes that a row with a minus sign gets.
+fn report_rows(command: Str) -> List<Text> {
+  outcome = run_command(command)
+  expect outcome.exit_code == 0 and outcome.stderr == ""
+  csv.rows(outcome.stdout, ',')[1..].map(cells => cells.join(","))
+}
+
+test "pack, pieces and grades match a model that looks at each millimeter" (
   drilled: List<model.Drilled>,
   request: model.Request,
 ) with scenarios {
   (hole_rows, rock_rows, sample_rows) = model.input_tables(drilled)
   with_tables(hole_rows, rock_rows, sample_rows, () => {
-    outcome = run_command("grades log {request.options()}")
-    expect outcome.exit_code == 0 and outcome.stderr == ""
-
-    // The cells are compared, since a row with a minus sign is written in quotes.
-    rows = csv.rows(outcome.stdout, ',')
-    expect rows[1..].map(cells => cells.join(",")) == model.expected_rows(drilled, request)
+    expect report_rows("pieces log {request.level_options()}")
+      == model.expected_pieces(drilled, request)
+    expect report_rows("grades log {request.options()}") == model.expected_rows(drilled, request)
   })
 }
 

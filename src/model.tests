@@ -1,5 +1,6 @@
-// A slow model of `grades`, written from the README. It looks at one millimeter at a time, and
-// shares no code with the program. Its holes are tiny, so that their intervals often collide.
+// A slow model of `pieces` and `grades`, written from the README. It looks at one millimeter at a
+// time, and shares no code with the program. Its holes are tiny, so that their intervals often
+// collide.
 
 pub type Millimeter = Int where 0 <= it < 24
 pub type Small = Int where -7 <= it <= 7
@@ -75,27 +76,35 @@ pub fn input_tables(holes: [Drilled]) -> (Text, Text, Text) {
   (hole_rows, rock_rows, sample_rows)
 }
 
+pub fn Request.level_options(self) -> Text {
+  "--height {fixed(@height, 3)} --datum {fixed(@datum, 3)}"
+}
+
 pub fn Request.options(self) -> Text {
-  var options = "--height {fixed(@height, 3)} --datum {fixed(@datum, 3)}"
+  var options = @level_options()
   if @by_hole { options.add(" --by-hole") }
   if @by_rock { options.add(" --by-rock") }
   options
 }
 
-fn Drilled.code_at(self, depth: Int) -> Int {
-  here = @tests.filter(each_test => @covers(each_test.span, depth))
-  results = here.filter(each_test => each_test.assay is not :lost | :untested)
+// Returns the position of the test that counts.
+fn Drilled.test_at(self, depth: Int) -> Int? {
+  here = List.filled_by(@tests.size, at => Int(at)).filter(at => @covers(@tests[at].span, depth))
+  results = here.filter(at => @tests[at].assay is not :lost | :untested)
   candidates = if results.is_empty() { here } else { results }
-  candidates.sorted_by(each_test => each_test.round).last()?.assay.code else -2
+  candidates.sorted_by(at => @tests[at].round).last()
+}
+
+fn Drilled.code_at(self, depth: Int) -> Int {
+  if @test_at(depth) is some(at) { @tests[at].assay.code } else { -2 }
+}
+
+fn Drilled.rock_row_at(self, depth: Int) -> Int? {
+  @rocks.find_last_where(((span, _)) => @covers(span, depth))
 }
 
 fn Drilled.rock_at(self, depth: Int) -> Text {
-  var name = ""
-  for (span, rock) in @rocks {
-    if @covers(span, depth) { name = rock.name }
-  }
-
-  name
+  if @rock_row_at(depth) is some(at) { @rocks[at].1.name } else { "" }
 }
 
 fn Drilled.floor_at(self, depth: Int, request: Request) -> Int {
@@ -124,7 +133,7 @@ fn figures(codes: [Int]) -> Text {
   "{grade},{fixed(1000 * tested / codes.size, 1)},{lengths.join(",")}"
 }
 
-// Returns the report's rows, without its header.
+// Returns the rows of `grades`, without its header.
 pub fn expected_rows(holes: [Drilled], request: Request) -> List<Text> {
   var codes = Map<(Int, Int, Text), List<Int>>()
   for at, hole in holes {
@@ -140,4 +149,37 @@ pub fn expected_rows(holes: [Drilled], request: Request) -> List<Text> {
     rock: Text = if request.by_rock { "{key.2}," } else { "" }
     "{hole}{fixed(-key.1, 3)},{rock}{figures(codes[key])}"
   })
+}
+
+fn Drilled.sample_cells(self, depth: Int) -> Text {
+  at = @test_at(depth) else return ",,untested,,"
+  assay = @tests[at].assay
+  copper: Text = match assay {
+    :lost => "lost,,"
+    :untested => "untested,,"
+    :trace => "below_limit,,{detection_limit}"
+    :barren | :poor | :rich => "measured,{assay.code},"
+  }
+
+  "{at + 1},{@tests[at].round},{copper}"
+}
+
+// Returns the rows of `pieces`, without its header.
+pub fn expected_pieces(holes: [Drilled], request: Request) -> List<Text> {
+  var rows = List<Text>()
+  for at, hole in holes {
+    labels = List.filled_by(
+      hole.last + 1,
+      depth => (hole.floor_at(depth, request), hole.rock_row_at(depth), hole.test_at(depth)),
+    )
+    var from = 0
+    for to in 1..=labels.size {
+      if to < labels.size and labels[to] == labels[from] { continue }
+      place = "H{at},{fixed(from, 3)},{fixed(to, 3)},{fixed(hole.floor_at(from, request), 3)}"
+      rows.push("{place},{hole.rock_at(from)},{hole.sample_cells(from)}")
+      from = to
+    }
+  }
+
+  rows
 }
