@@ -149,13 +149,13 @@ pub fn check_all(log: [raw.Hole]) -> List<Hole> {
 
 // The rest of this file states the rules. Their numbers are written out, and not taken from above.
 
-spec fn is_valid_log(log: [raw.Hole]) -> Bool {
+pub spec fn is_valid_log(log: [raw.Hole]) -> Bool {
   (every hole in log { is_valid_hole(hole) }) and every at in 0..log.size {
     every earlier in 0..at { log[earlier].name != log[at].name }
   }
 }
 
-spec fn is_valid_hole(hole: raw.Hole) -> Bool {
+pub spec fn is_valid_hole(hole: raw.Hole) -> Bool {
   is_valid_head(hole)
     and (every rock in hole.rocks { is_valid_rock(rock, hole.length) })
     and every sample in hole.samples { is_valid_sample(sample, hole.length) }

@@ -35,6 +35,11 @@ type Entry { stored: raw.Hole, checked: Hole }
 // Collects rows into a log. Each row is checked as it's added, so that a mistake is reported by its
 // line. Add the holes first.
 pub type Draft { by_name: Map<Text, Entry> }
+  claim every name, entry in @by_name {
+    holes.is_valid_hole(entry.stored)
+      and entry.stored.name == name.bytes
+      and entry.stored.length == entry.checked.length
+  }
 
 pub fn Draft.new() -> Draft { Draft { by_name: Map() } }
 
@@ -78,7 +83,12 @@ pub fn Draft.add_samples(edit self, table: Str) {
   })
 }
 
-pub fn Draft.finish(self) -> List<raw.Hole> { @by_name.map((_, entry) => entry.stored) }
+pub fn Draft.finish(self) -> List<raw.Hole> {
+  // So `pack` never saves a log that `pieces` or `grades` would refuse.
+  claim holes.is_valid_log(result)
+
+  @by_name.map((_, entry) => entry.stored)
+}
 
 fn to_name(text: Str) -> raw.Name {
   if text.size > 255 { fail Problem.long_name }
