@@ -16,8 +16,55 @@ test "rows become the records of a log" {
   expect draft.finish() == small_holes()
 }
 
+test "each hole keeps its rows in order, however they're mixed with those of other holes" {
+  var draft = draft_of("B,0,0,1\nA,0,0,1\n")
+  draft.add_samples(samples_header + "A,0,1,30,,2\nB,0,1,20,,1\nA,0,1,10,,1\nA,0,1,30,,2\n")
+  expect draft.finish().map(hole => hole.samples.map(sample => Int(sample.copper)))
+    == [[20], [30, 10, 30]]
+}
+
+// Gives generated records awkward names that are allowed, and moves their numbers into range.
+fn made_valid(hole: raw.Hole, at: Size) -> raw.Hole {
+  var valid = raw.Hole {
+    ..hole,
+    name: copy "Ñ \"{at}\", b".bytes,
+    dip: hole.dip % 9001,
+    length: max(hole.length, 1),
+  }
+
+  for nth, edit rock in valid.rocks {
+    rock.to = rock.to.clamp(1, valid.length)
+    rock.from = rock.from % rock.to
+    rock.name = copy ["-1", "pórfido, gris", "x".repeat(255)][nth % 3].bytes
+  }
+
+  for edit sample in valid.samples {
+    sample.to = sample.to.clamp(1, valid.length)
+    sample.from = sample.from % sample.to
+    sample.copper = sample.copper % if sample.copper < 0 { 4 } else { 1_000_001 }
+    sample.limit = max(sample.limit % 1_000_001, if sample.copper == -3 { 1 } else { 0 })
+  }
+
+  valid
+}
+
+test "a valid log's tables read back as the same log" (generated: List<raw.Hole>) {
+  log = List.filled_by(generated.size, at => made_valid(generated[at], at))
+  var draft = Draft()
+  draft.add_holes(write(log, :holes))
+  draft.add_rocks(write(log, :rocks))
+  draft.add_samples(write(log, :samples))
+  expect draft.finish() == log
+}
+
 fn complaint_about_holes(rows: Str) -> Text {
   _ = draft_of(rows) catch e { return e.message }
+  "accepted"
+}
+
+fn complaint_about_rock(row: Str) -> Text {
+  var draft = draft_of("A,100,-60,10\n")
+  draft.add_rocks("hole,from_m,to_m,rock\n" + row) catch e { return e.message }
   "accepted"
 }
 
@@ -34,6 +81,18 @@ expect complaint_about_holes("A,0,0,1\nA,0,0,1") == "line 3: an earlier hole has
 expect complaint_about_holes("A,0,-600,1") == "line 2: the dip has to be from -90 to 90 degrees"
 expect complaint_about_holes("{"A".repeat(256)},0,0,1") == "line 2: a name has to fit in 255 bytes"
 expect complaint_about_holes("A,0,0,16777.216") == "length_m: must be 0 to 16777.215, on line 2"
+
+expect complaint_about_holes("A,0,90.01,1") == "line 2: the dip has to be from -90 to 90 degrees"
+expect complaint_about_holes("{"A".repeat(255)},0,0,1") == "accepted"
+
+expect complaint_about_rock("a,0,1,skarn") == "line 2: the table of holes has no hole by that name"
+
+expect complaint_about_rock("A,2,1,skarn")
+  == "line 2: the interval has to end deeper than it starts"
+
+// Of two columns with one name, neither is silently chosen.
+expect complaint_about_samples("hole,from_m,to_m,cu_ppm,limit_ppm,round,CU_PPM")
+  == "two columns have the same name, on line 1"
 
 expect complaint_about_samples("") == "there's no column named hole"
 
