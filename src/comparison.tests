@@ -19,3 +19,14 @@ test "each record that differs is listed" {
     "hole 1, sample 1: old reader: A1,0.005,65.536,0,10,258; new reader: A1,0.005,65.536,-3,10,258",
   ]
 }
+
+test "a difference after records that agree is listed, and so is a record that the new reader missed" {
+  var in_c = small_holes(), in_stet = small_holes()
+  sample = in_c[0].samples[0]
+  in_c[0].samples = [sample, sample, sample]
+  in_stet[0].samples = [sample, raw.Sample { ..sample, round: 1 }]
+  expect differences(:read(in_c), :read(in_stet))[1..] == [
+    "hole 1, sample 2: old reader: A1,0.005,65.536,-3,10,258; new reader: A1,0.005,65.536,-3,10,1",
+    "hole 1, sample 3: old reader: A1,0.005,65.536,-3,10,258; new reader: nothing",
+  ]
+}

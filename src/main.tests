@@ -48,8 +48,11 @@ test "a pack that's refused changes no file" with scenarios {
       == refusal(1, "latin1: this isn't UTF-8 text")
     expect run_command("pack holes rocks gone --out log")
       == refusal(2, "gone: no such file or folder")
-    expect run_command("pack holes rocks samples --out ./rocks")
-      == refusal(2, "--out is one of the inputs")
+    for input in ["holes", "./rocks", "samples"] {
+      expect run_command("pack holes rocks samples --out {input}")
+        == refusal(2, "--out is one of the inputs")
+    }
+
     expect saved_log() == before
     expect scenarios.read_file("rocks") == rocks_table
   })
@@ -102,6 +105,26 @@ test "compare exits with 4 if the old reader finds something else"
   Legacy.read.answer_next([])
   expect main() == 4
   expect Stdout.out.ends_with("hole 1: old reader: nothing; new reader: A1,-0.002,-90.00,197.121\n")
+}
+
+type RefusingLegacy {}
+
+RefusingLegacy is Legacy {
+  forward pack
+
+  fn read(self, _log: [u8]) -> List<raw.Hole> { fail raw.Damage.not_a_log }
+}
+
+test "compare exits with 4 if only the old reader refuses a log"
+    with Env = FakeEnv.new(),
+      Fs, Disk, FileInfo, FileControl = disk_with_log(),
+      Log = FakeLog.new(),
+      Stdout, Console = FakeStdout.new(),
+      Legacy = RefusingLegacy {} {
+  Env.arguments = ["compare", "log"]
+  expect main() == 4
+  expect Stdout.out
+    == "log: old reader: this isn't a drilling log; new reader: 1 hole, 1 rock interval and 1 sample\n"
 }
 
 test "pieces lists the example's pieces" with scenarios {
