@@ -16,7 +16,12 @@ pub type Tally {
 pub fn Tally.new() -> Tally { Tally {} }
 
 pub fn Tally.tested(self) -> Int { @measured + @below_limit }
-pub fn Tally.length(self) -> Int { @tested() + @lost + @untested }
+
+pub fn Tally.length(self) -> Int {
+  claim result == @measured + @below_limit + @lost + @untested
+
+  @tested() + @lost + @untested
+}
 
 // What a millimeter of core adds to `metal`.
 pub spec fn half_ppm(copper: Copper) -> Int {
