@@ -53,18 +53,34 @@ pub spec fn sample_bytes(sample: raw.Sample) -> [u8] {
     + u16_bytes(sample.round)
 }
 
-pub spec fn name_bytes(name: raw.Name) -> [u8] { [u8(name.size)] + name }
+pub spec fn name_bytes(name: raw.Name) -> [u8] {
+  opaque
+  [u8(name.size)] + name
+}
 
 // Numbers are little-endian, and negative ones are in two's complement.
-pub spec fn u16_bytes(n: Int) -> [u8] { [byte(n), byte(n >> 8)] }
-pub spec fn u24_bytes(n: Int) -> [u8] { [byte(n), byte(n >> 8), byte(n >> 16)] }
-pub spec fn u32_bytes(n: Int) -> [u8] { [byte(n), byte(n >> 8), byte(n >> 16), byte(n >> 24)] }
+pub spec fn u16_bytes(n: Int) -> [u8] {
+  opaque
+  [byte(n), byte(n >> 8)]
+}
+
+pub spec fn u24_bytes(n: Int) -> [u8] {
+  opaque
+  [byte(n), byte(n >> 8), byte(n >> 16)]
+}
+
+pub spec fn u32_bytes(n: Int) -> [u8] {
+  opaque
+  [byte(n), byte(n >> 8), byte(n >> 16), byte(n >> 24)]
+}
 
 pub spec fn i16_bytes(n: Int) -> [u8] {
+  opaque
   u16_bytes(if n < 0 { n + (1 << 16) } else { n })
 }
 
 pub spec fn i32_bytes(n: Int) -> [u8] {
+  opaque
   u32_bytes(if n < 0 { n + (1 << 32) } else { n })
 }
 
