@@ -62,14 +62,7 @@ fn add_hole(
     }
 
     group = group_of(piece, hole, hole_at, grouping)
-    prove every cell: Cell {
-      from_hole(hole, hole_at, piece.to, pit, grouping, cell)
-        == from_hole(hole, hole_at, piece.from, pit, grouping, cell)
-          + from_core(group, piece.to - piece.from, piece.copper, cell)
-    } by {
-      piece_adds_its_millimeters(piece, piece.to, hole, hole_at, pit, grouping, cell)
-    }
-
+    proof piece_adds_its_millimeters(piece, piece.to, hole, hole_at, pit, grouping)
     add_core(edit totals, group, piece.to - piece.from, piece.copper)
     spec depth = piece.to
   }
@@ -191,16 +184,17 @@ proof fn piece_adds_its_millimeters(
   hole_at: Size,
   pit: Pit,
   grouping: Grouping,
-  cell: Cell,
 ) {
   require pieces.is_right(piece, hole, Course.of(hole), pit), piece.from <= end <= piece.to
   decreases end
-  claim from_hole(hole, hole_at, end, pit, grouping, cell)
-    == from_hole(hole, hole_at, piece.from, pit, grouping, cell)
-      + from_core(group_of(piece, hole, hole_at, grouping), end - piece.from, piece.copper, cell)
+  claim every cell: Cell {
+    from_hole(hole, hole_at, end, pit, grouping, cell)
+      == from_hole(hole, hole_at, piece.from, pit, grouping, cell)
+        + from_core(group_of(piece, hole, hole_at, grouping), end - piece.from, piece.copper, cell)
+  }
 
   if end > piece.from {
-    piece_adds_its_millimeters(piece, end - 1, hole, hole_at, pit, grouping, cell)
+    piece_adds_its_millimeters(piece, end - 1, hole, hole_at, pit, grouping)
     pieces.the_rules_leave_no_choice(piece, hole, Course.of(hole), pit, end - 1)
   }
 }
