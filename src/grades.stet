@@ -24,8 +24,6 @@ pub fn by_level(log: [Hole], pit: Pit, grouping: Grouping) -> Map<Group, Tally> 
 
   var totals = Map<Group, Tally>()
   for at, hole in log {
-    invariant core_in(totals) == log[..at].sum(done => done.length)
-    invariant all_have_core(totals)
     invariant every cell: Cell {
       total(totals, cell) == from_holes(log, at, pit, grouping, cell)
     }
@@ -55,7 +53,6 @@ fn add_hole(
   for at, piece in cut {
     invariant depth == if at == 0 { 0 } else { cut[at - 1].to }
     invariant core_in(totals) == core_in(old totals) + depth
-    invariant if all_have_core(old totals) { all_have_core(totals) }
     invariant every cell: Cell {
       total(totals, cell)
         == total(old totals, cell) + from_hole(hole, hole_at, depth, pit, grouping, cell)

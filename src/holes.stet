@@ -123,6 +123,8 @@ pub fn check_all(log: [raw.Hole]) -> List<Hole> {
 
     for at, rock in stored.rocks {
       invariant has_head(hole, stored) and hole.samples == []
+
+      // The rocks so far have been carried over, and were valid.
       invariant carries_rocks(hole.rocks, stored.rocks[..at])
       invariant every done in stored.rocks[..at] { is_valid_rock(done, stored.length) }
 

@@ -32,7 +32,10 @@ pub fn read(log: [u8]) -> List<raw.Hole> {
   holes
 }
 
-// A count may be a lie, so here and in read_hole a list grows only as its records are read.
+// Each function below has the same two claims as `read`: what it consumed is the layout of what it
+// returns, and if the layout of some value comes next, it returns that value.
+
+// A count may be a lie, so here and below a list grows only as its records are read.
 fn read_holes(edit input: Cursor) -> List<raw.Hole> {
   claim if succeeds {
     layout.fits(result) and old input.rest == layout.holes_bytes(result) + input.rest
@@ -131,6 +134,7 @@ fn read_samples(edit input: Cursor, count: u32) -> List<raw.Sample> {
 
   var samples = List<raw.Sample>()
   for at in 0..count {
+    // These are the two claims, for the samples so far.
     invariant samples.size == at
       and old input.rest == samples.flat_map(layout.sample_bytes) + input.rest
     invariant every stored: List<raw.Sample> {
