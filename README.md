@@ -55,26 +55,55 @@ A grade is the mean over the tested core, to the nearest ppm, and is blank if no
 Coverage is the share of the core that was tested, rounded down.
 
 ## What's proved
+**Reading a log**
+- The new reader accepts a log exactly if it follows the layout, checksum included, and then gives
+  just the records that it holds, each field in its place. It can't panic on any bytes. The layout
+  here is src/layout.stet. That the C module has the same one is only tested, and so is which kind
+  of damage a refusal names.
+- A log passes the check exactly if all of its records make sense. Then every hole, rock and sample
+  is carried over unchanged and in order, with its round, and no negative code is taken for a
+  measurement. A detection limit is kept only for the code -3.
+- No piece or grade is worked out from a log that the reader or the check refused.
+- The comparison finds no difference exactly when both readers gave the same answer. Which records
+  it lists is only tested.
+
+**Pieces and grades**
 - A hole's pieces run from its collar to its end with no gap or overlap, and add up exactly to its
   length in millimeters. The lengths behind all the grades add up exactly to all that was drilled.
 - At every millimeter, the sample and the rock that count are the ones that the rules above choose.
   So a retest changes nothing outside its own depths, and lost or untested core erases no result.
-- No negative code is taken for a measurement. Lost or untested core never moves a grade, and
-  without tested core there is no grade.
-- Every millimeter of a piece has its middle in the piece's level, given the hole's collar and the
-  sine of its dip. Finding those two, with the sine to nine places, is only tested.
-- Adding a hole's pieces gives each row just the lengths and the length-weighted copper of the
-  pieces that are labeled for it, and a row's grade and coverage are the right quotients of its
-  totals. Labeling the pieces by level, hole and rock is only tested.
-- The new reader can't panic on any bytes, and accepts no log whose checksum is wrong.
-- The comparison finds no difference exactly when both readers gave the same answer.
+- Every millimeter of a piece has its middle in the piece's level, and in no other, given the sine
+  of the hole's dip to nine places. That sine is only tested.
+- Each row's measured, below-limit, lost and untested lengths, and its length-weighted copper, are
+  the sums over just the millimeters of its level, and of its hole and rock if those are asked for.
+  Every millimeter has a row, and no row is without core.
+- A row's grade and coverage are the right quotients of its totals. Lost or untested core never
+  moves a grade, and without tested core there is no grade.
 
-## What's only tested, or checked at run time
+These stop at the pieces and rows in memory. Sorting and printing them is only tested. They also
+cover only runs that finish, so apart from the reader, that nothing panics is only tested.
+
+**Packing**
+- `pack` saves only a log whose records all make sense, and the program writes no other file.
+
+## What's checked at run time
 - Nothing is proved about the C module, which runs in a sandbox. On every run, `pack` checks that
-  the new reader gets back what was packed, before it saves the log.
-- That the two readers agree is tested, on generated and damaged logs. `compare` checks it for yours.
-- Reading the CSV tables and the options, carrying a log's records into the checked holes, and
-  printing the reports are tested. So is the whole path from tables to grades, against a model that
-  looks at one millimeter at a time.
+  the new reader gets back what was packed. It's proved that no log is saved without that check.
+- Damage is found by the layout and a 32-bit checksum. A log that was changed and given a new
+  checksum is a different log, and isn't noticed.
+- `compare` checks that the two readers agree on your log.
+
+## What's only tested
+- The sine is right to the nearest billionth at each of the 18,001 dips, against a power series.
+- The two readers agree, on generated and damaged logs.
+- Reading the CSV tables and the options, and printing the reports. The tables of generated logs
+  read back the same, and the whole path from tables to `pieces` and `grades` is compared with a
+  model that looks at one millimeter at a time.
+- test/sanitizers.sh runs the C module and its glue, src/legacy.c, under AddressSanitizer,
+  LeakSanitizer and UBSan. It packs 20,000 logs as memory runs out at each allocation, and reads a
+  million changed ones. Stet's side of each call is a stand-in there. The script says that it was
+  skipped if the C compiler has no sanitizers.
 - test/large.py runs every command on a mine of 2,000 holes and 450,000 samples. Each takes under a
   second.
+
+`stet prove --thorough` checks the proofs, and `stet test --thorough --scripts` runs all the tests.
