@@ -121,3 +121,14 @@ test "a record that makes no sense is still written, and can't control the termi
   expect write([raw.Hole { ..small_holes()[0], rocks: [rock] }], :rocks)
     == "hole,from_m,to_m,rock\nA1,0.009,0.002,\"a,\u{fffd}\u{fffd}\"\n"
 }
+
+test "two ditto marks don't hide the row between them" {
+  table = """
+    hole,from_m,to_m,cu_ppm,limit_ppm,round,notes
+    A,0,2,100,,1,oxide
+    A,2,5,200,,1,"
+    A,5,10,9000,,1,"
+    """
+  expect complaint_about_samples(table)
+    == "line 3: a quoted cell seems to run on into later rows (look for a stray quote)"
+}
