@@ -132,3 +132,49 @@ test "two ditto marks don't hide the row between them" {
   expect complaint_about_samples(table)
     == "line 3: a quoted cell seems to run on into later rows (look for a stray quote)"
 }
+
+// Notes as they're typed by hand, with no thought for what a quote means in CSV.
+table Typed | cell: Str {
+  plain     | "oxide"
+  ditto     | `"`
+  unclosed  | `"grey, hard`
+  inches    | `vein 2"`
+}
+
+// The cells of each table's row, in the order of `csv.column_names`. Every hole is 10 m long.
+fn sound_row(table: Table, hole: Str) -> List<Text> {
+  match table {
+    :holes => [hole, "-5.5", "-60", "10"]
+    :rocks => [hole, "0", "1.5", "skarn"]
+    :samples => [hole, "0", "1.5", "-1", "", "1"]
+  }
+}
+
+fn header_of(table: Table) -> List<Text> { csv.rows(write([], table), ',')[0] }
+
+// Reads one table. If it's of rocks or samples, its holes are those named.
+fn log_from(table: Table, text: Str, names: [Text]) -> List<raw.Hole> {
+  var draft =
+    draft_of(if table is :holes { "" } else { names.map(name => "{name},0,0,10\n").join("") })
+  match table {
+    :holes => draft.add_holes(text)
+    :rocks => draft.add_rocks(text)
+    :samples => draft.add_samples(text)
+  }
+
+  draft.finish()
+}
+
+fn lines_of(rows: [List<Text>]) -> Text { rows.map(cells => cells.join(",")).join("\n") }
+
+test "whatever is typed in a column of notes, a table is read in full or refused" {
+  table = each(Table.holes, :rocks, :samples)
+  names: List<Text> = ["A", "B", "C"]
+  rows = [header_of(table)] + names.map(name => sound_row(table, name))
+  column = each(0..=rows[0].size)
+
+  var noted = copy rows
+  for edit cells in noted { cells.insert(column, each(Typed.all).cell) }
+  log = log_from(table, lines_of(noted), names) catch BadTable(_) { return }
+  expect log == log_from(table, lines_of(rows), names)
+}
