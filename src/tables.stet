@@ -97,6 +97,7 @@ fn to_name(text: Str) -> raw.Name {
 
 fn each_row<Row: csv.Csv + Owned>(table: Str, handle: fn(Row) fails Problem) {
   var rows = csv.named_reader(table, ',') catch e { fail BadTable { message: "{e}" } }
+  check_quotes(rows.names, rows.line)
   rows.rename_columns(name => name.trim().lower_ascii()) catch e {
     fail BadTable { message: "{e}" }
   }
@@ -109,6 +110,7 @@ fn each_row<Row: csv.Csv + Owned>(table: Str, handle: fn(Row) fails Problem) {
   }
 
   while rows.next() catch e { fail BadTable { message: "{e}" } } {
+    check_quotes(rows.row, rows.line)
     row = rows.decode<Row>(csv.RecordOptions { trim_cells: true }) catch e {
       fail BadTable { message: "{e}" }
     }
@@ -118,6 +120,22 @@ fn each_row<Row: csv.Csv + Owned>(table: Str, handle: fn(Row) fails Problem) {
     }
   }
 }
+
+// Two stray quotes in one column, such as ditto marks, are valid CSV: all that's between them is
+// one cell. That cell then has a whole row's commas and at least its two lengths, which tells it
+// from a note of several lines.
+fn check_quotes(cells: [Text], line: Int) {
+  for cell in cells {
+    if not cell.has('\n') or cell.count(",") < cells.size - 1 { continue }
+    if cell.split_in(cell_ends).count(part => part.trim().to_float() is not none) >= 2 {
+      fail BadTable {
+        message: "line {line}: a quoted cell seems to run on into later rows (look for a stray quote)",
+      }
+    }
+  }
+}
+
+const cell_ends = ascii_set(",\n")
 
 pub type Table = holes | rocks | samples
 

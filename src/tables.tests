@@ -178,3 +178,20 @@ test "whatever is typed in a column of notes, a table is read in full or refused
   log = log_from(table, lines_of(noted), names) catch BadTable(_) { return }
   expect log == log_from(table, lines_of(rows), names)
 }
+
+test "a note of several lines isn't taken for swallowed rows" {
+  note = each(
+    "grey\nhard",
+    "qz, py, cpy, bn,\nmo, cc, cv, 2 veins, 5",
+    "veins at\r\n3, 5, 7",
+    "1, 2, 3, 4, 5, 6, 7, 8",
+  )
+  table = "hole,from_m,to_m,cu_ppm,limit_ppm,round,notes\nA,0,2,100,,1,\"{note}\"\nA,2,5,200,,1,\n"
+  expect log_from(:samples, table, ["A"])[0].samples.size == 2
+}
+
+test "swallowed rows are noticed however their numbers and lines are written" {
+  rows =
+    each("A,.1,.5,skarn,\"\nA,1.,2.,skarn,\"", "A, +1, +2, skarn,\"\r\n\r\nA, +2, +3, skarn,\"\r\n")
+  expect log_from(:rocks, "hole,from_m,to_m,rock,notes\n{rows}", ["A"]) fails BadTable { .. }
+}
