@@ -195,3 +195,8 @@ test "swallowed rows are noticed however their numbers and lines are written" {
     each("A,.1,.5,skarn,\"\nA,1.,2.,skarn,\"", "A, +1, +2, skarn,\"\r\n\r\nA, +2, +3, skarn,\"\r\n")
   expect log_from(:rocks, "hole,from_m,to_m,rock,notes\n{rows}", ["A"]) fails BadTable { .. }
 }
+
+// A lab often repeats a heading for each element.
+expect complaint_about_samples(
+  "hole,from_m,to_m,cu_ppm,method,au_ppm,method,limit_ppm,round\nA,0,1,5,ICP,0.2,FA,,1"
+) == "accepted"
