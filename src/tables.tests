@@ -200,3 +200,53 @@ test "swallowed rows are noticed however their numbers and lines are written" {
 expect complaint_about_samples(
   "hole,from_m,to_m,cu_ppm,method,au_ppm,method,limit_ppm,round\nA,0,1,5,ICP,0.2,FA,,1"
 ) == "accepted"
+
+// Headings and cells that mean nothing to `pack`, as they're written in a table.
+table Other | cell: Str {
+  blank     | ""
+  space     | " "
+  lower     | "notes"
+  upper     | "NOTES"
+  number    | "3"
+  near_miss | "3 hole"
+  two_lines | "\"Au,\nppm\""
+}
+
+data OtherColumn { at: u8, heading: Other, value: Other }
+type OtherColumns = List<OtherColumn> where it.size <= 6
+
+test "other columns change nothing, and a mistake is still given its line" (
+  table: Table,
+  others: OtherColumns,
+) {
+  plain = [header_of(table), sound_row(table, "A")]
+  var rows = copy plain
+  for other in others {
+    at = Int(other.at) % (rows[0].size + 1)
+    rows[0].insert(at, other.heading.cell)
+    rows[1].insert(at, other.value.cell)
+  }
+
+  text = lines_of(rows)
+  expect log_from(table, text, ["A"]) == log_from(table, lines_of(plain), ["A"])
+
+  line = text.lines().size + 1
+  complaint = {
+    _ = log_from(table, "{text}\nA", ["A"])
+    "accepted"
+  } catch e {
+    e.message
+  }
+
+  expect complaint == "a row has a different number of cells than the header, on line {line}"
+}
+
+test "of two columns that are used and have one name, neither is chosen" {
+  table = each(Table.holes, :rocks, :samples)
+  (header, row) = (header_of(table), sound_row(table, "A"))
+  at = each(0..header.size)
+  again = each(header[at], " {header[at].upper_ascii()}")
+  expect log_from(table, lines_of([header + [again], row + [row[at]]]), ["A"]) fails BadTable {
+    message: "two columns have the same name, on line 1",
+  }
+}
