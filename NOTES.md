@@ -31,8 +31,9 @@ SPEC.md is a brief, so these were decided without the owner.
 - A `cu_ppm` of 0 is a measurement of no copper. A blank one is refused.
 - A number with too many decimal places is refused, and never rounded.
 - The log's fields limit a hole to 16,777.215 m, a name to 255 bytes and a round to 65,535.
-- Every column has to be there, in any order and any case. Other columns are ignored, and so are
-  spaces around a cell. Names of holes and rocks are compared exactly, including their case.
+- Every column has to be there once, in any order and any case. Other columns are ignored, even if
+  they share a name, and so are spaces around a cell.
+- Names of holes and rocks are compared exactly, including their case.
 - A quoted cell may have several lines. But if it also has as many commas as a row, with two bare
   numbers among them, it's taken for rows that stray quotes have swallowed, and the table is refused.
 - One record that makes no sense, such as an unknown code or an interval past the end of its hole,

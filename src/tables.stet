@@ -96,14 +96,14 @@ fn to_name(text: Str) -> raw.Name {
 }
 
 fn each_row<Row: csv.Csv + Owned>(table: Str, handle: fn(Row) fails Problem) {
-  var rows = csv.named_reader(table, ',') catch e { fail BadTable { message: "{e}" } }
+  columns = csv.column_names<Row>()
+  text = number_other_columns(table, columns) catch e { fail BadTable { message: "{e}" } }
+  var rows = csv.named_reader(text, ',') catch e { fail BadTable { message: "{e}" } }
   check_quotes(rows.names, rows.line)
-  rows.rename_columns(name => name.trim().lower_ascii()) catch e {
-    fail BadTable { message: "{e}" }
-  }
+  rows.rename_columns(column_name) catch e { fail BadTable { message: "{e}" } }
 
   // Checking here also refuses an empty file, or the wrong table with no rows.
-  for column in csv.column_names<Row>() {
+  for column in columns {
     if not rows.names.has(column) {
       fail BadTable { message: "there's no column named {column}" }
     }
@@ -118,6 +118,23 @@ fn each_row<Row: csv.Csv + Owned>(table: Str, handle: fn(Row) fails Problem) {
     handle(row) catch problem {
       fail BadTable { message: "line {rows.line}: {problem.message}" }
     }
+  }
+}
+
+fn column_name(heading: Str) -> Text { heading.trim().lower_ascii() }
+
+// The reader refuses any heading that's repeated, so each that isn't one of `columns` gets its
+// position in front. It keeps its text, since that may have line breaks, which messages count.
+fn number_other_columns(table: Str, columns: [Text]) -> Text {
+  var header = csv.reader(table, ','), changes = List<csv.Change>()
+  if not header.next() { return table }
+  for at, heading in header.row {
+    if columns.has(column_name(heading)) { continue }
+    changes.push(:set(header.row_number, at, "{at}: {heading}"))
+  }
+
+  csv.with_changes(table, csv.Writer.for_programs(','), changes) catch csv.MissingRow(_) {
+    panic("the header was just read")
   }
 }
 
