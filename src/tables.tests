@@ -250,3 +250,11 @@ test "of two columns that are used and have one name, neither is chosen" {
     message: "two columns have the same name, on line 1",
   }
 }
+
+test "spaces around a cell are ignored, even if it's in quotes" {
+  (start, before, after) = (each("", "\u{feff}"), each("", " ", "\t "), each("", " ", "\t "))
+  rows = [["hole", "from_m", "to_m", "rock"], ["A", "0", "1.5", "grey, hard"]]
+  padded = rows.map(cells => cells.map(cell => "{before}\"{cell}\"{after}"))
+  expect log_from(:rocks, start + lines_of(padded), ["A"])[0].rocks
+    == [raw.Rock { from: 0, to: 1500, name: copy "grey, hard".bytes }]
+}
