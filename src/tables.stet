@@ -97,7 +97,8 @@ fn to_name(text: Str) -> raw.Name {
 
 fn each_row<Row: csv.Csv + Owned>(table: Str, handle: fn(Row) fails Problem) {
   columns = csv.column_names<Row>()
-  text = number_other_columns(table, columns) catch e { fail BadTable { message: "{e}" } }
+  strict = csv.repair(table, ',', csv.Leniency { trim_around_quotes: true })
+  text = number_other_columns(strict, columns) catch e { fail BadTable { message: "{e}" } }
   var rows = csv.named_reader(text, ',') catch e { fail BadTable { message: "{e}" } }
   check_quotes(rows.names, rows.line)
   rows.rename_columns(column_name) catch e { fail BadTable { message: "{e}" } }

@@ -137,6 +137,7 @@ test "two ditto marks don't hide the row between them" {
 table Typed | cell: Str {
   plain     | "oxide"
   ditto     | `"`
+  spaced    | ` " `
   unclosed  | `"grey, hard`
   inches    | `vein 2"`
 }
