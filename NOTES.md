@@ -14,6 +14,22 @@ SPEC.md is a brief, so these were decided without the owner.
 5. **Do holes bend, and do a pit's steps differ in height?** Neither. A hole has one dip, and a run
    has one step height.
 6. **Which codes and which file layout?** None were given, so legacy/dcl.h defines them.
+7. **Should `pack` question a hole that goes upward?** It doesn't. So a table that writes down as
+   positive packs without a word, and its grades land in levels above the ground. `pack` could
+   refuse a positive dip unless an option allows it.
+8. **Does a coarser retest replace a finer result?** Yes. A retest coded -3 with a limit of 10,000
+   ppm turns a measured 20 ppm into 5,000. A measurement under that limit could stand instead.
+9. **Do old logs have names that aren't UTF-8?** They're taken not to. `pieces` and `grades` refuse
+   such a log. `dump` prints U+FFFD for each bad byte, so packing its tables again can merge two
+   rocks, such as Ä1 and Ö1 in Latin-1. Given the encoding, the names could be converted.
+10. **Are names that only look alike the same?** No. A rock with a no-break space after it gets its
+    own rows in `grades --by-rock`, as does one that an old log pads with spaces. Such names could
+    be merged or refused.
+11. **Should names be protected from a spreadsheet's guesses?** Only from running as a formula, and
+    not in `dump`. A spreadsheet may show the hole 007 as 7, and 3-12 as a date. A ' before them
+    would stop that, but other programs would take it for part of the name.
+12. **Must a table end in a line break?** No, since many don't. So one that was cut short in its
+    last cell packs, with 4000 read as 40. Requiring the line break would catch that.
 
 ## Rules that must always hold
 1. The pieces of a hole add up exactly to its length in millimeters, with no gap and no overlap.
@@ -32,7 +48,7 @@ SPEC.md is a brief, so these were decided without the owner.
 - A number with too many decimal places is refused, and never rounded.
 - The log's fields limit a hole to 16,777.215 m, a name to 255 bytes and a round to 65,535.
 - Every column has to be there once, in any order and any case. Other columns are ignored, even if
-  they share a name, and so are spaces around a cell.
+  they share a name, and so are plain spaces and tabs around a cell.
 - Names of holes and rocks are compared exactly, including their case.
 - A quoted cell may have several lines. But if it also has as many commas as a row, with two bare
   numbers among them, it's taken for rows that stray quotes have swallowed, and the table is refused.
