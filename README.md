@@ -60,12 +60,14 @@ Coverage is the share of the core that was tested, rounded down.
   just the records that it holds, each field in its place. It can't panic on any bytes. The layout
   here is src/layout.stet. That the C module has the same one is only tested, and so is which kind
   of damage a refusal names.
-- A log passes the check exactly if all of its records make sense. Then every hole, rock and sample
-  is carried over unchanged and in order, with its round, and no negative code is taken for a
-  measurement. A detection limit is kept only for the code -3.
+- A log that was read is then checked, and passes exactly if all of its records make sense. Names
+  are printable and not blank, and no two holes share one. Each hole and interval has a length, and
+  each interval is within its hole. Dips, codes and copper are in range, and each -3 has a limit.
+- The check carries every hole, rock and sample over unchanged and in order, and takes no negative
+  code for a measurement. A detection limit is kept only for the code -3.
 - No piece or grade is worked out from a log that the reader or the check refused.
-- The comparison finds no difference exactly when both readers gave the same answer. Which records
-  it lists is only tested.
+- Given the two readers' answers, the comparison finds no difference exactly when they're the same.
+  That `compare` runs both readers, what it lists and its exit code are only tested.
 
 **Pieces and grades**
 - A hole's pieces run from its collar to its end with no gap or overlap, and add up exactly to its
@@ -80,11 +82,13 @@ Coverage is the share of the core that was tested, rounded down.
 - A row's grade and coverage are the right quotients of its totals. Lost or untested core never
   moves a grade, and without tested core there is no grade.
 
-These stop at the pieces and rows in memory. Sorting and printing them is only tested. They also
-cover only runs that finish, so apart from the reader, that nothing panics is only tested.
+These stop at the pieces and rows in memory. Taking the levels from `--height` and `--datum`, and
+sorting and printing the rows, are only tested. The proofs also cover only runs that finish, so
+apart from the reader, that nothing panics is only tested.
 
 **Packing**
-- `pack` saves only a log whose records all make sense, and the program writes no other file.
+- `pack` saves only a log whose records all make sense, and the program writes no other file. That
+  the log has every row of your tables, and that it never replaces one of them, is only tested.
 
 ## What's checked at run time
 - Nothing is proved about the C module, which runs in a sandbox. On every run, `pack` checks that
@@ -98,7 +102,8 @@ cover only runs that finish, so apart from the reader, that nothing panics is on
 - The two readers agree, on generated and damaged logs.
 - Reading the CSV tables and the options, and printing the reports. The tables of generated logs
   read back the same, and the whole path from tables to `pieces` and `grades` is compared with a
-  model that looks at one millimeter at a time.
+  model that looks at one millimeter at a time. Other columns change nothing, and a table with
+  stray quotes in its notes is read in full or refused.
 - test/sanitizers.sh runs the C module and its glue, src/legacy.c, under AddressSanitizer,
   LeakSanitizer and UBSan. It packs 20,000 logs as memory runs out at each allocation, and reads a
   million changed ones. Stet's side of each call is a stand-in there. The script says that it was

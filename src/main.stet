@@ -27,7 +27,7 @@ claim before grades.by_level(log, _, _) {
   last holes.check_all(_) returned checked and checked == log
 }
 
-// Nothing is saved but a log in which the new reader found just the records of the tables.
+// Nothing is saved but a log in which the new reader found just the records of the draft.
 claim before io.save(_, bytes, _) {
   last tables.Draft.finish(_) returned stored
     and last reader.read(log) returned found
