@@ -51,7 +51,7 @@ SPEC.md is a brief, so these were decided without the owner.
   they share a name, and so are plain spaces and tabs around a cell.
 - Names of holes and rocks are compared exactly, including their case.
 - A quoted cell may have several lines. But if it also has as many commas as a row, with two bare
-  numbers among them, it's taken for rows that stray quotes have swallowed, and the table is refused.
+  numbers among them, the table is refused, since stray quotes seem to have swallowed rows.
 - One record that makes no sense, such as an unknown code or an interval past the end of its hole,
   stops `pack`, `pieces` and `grades`. `dump` and `compare` still read such a log.
 - `pack` replaces the file that `--out` names, all at once, unless it's one of the tables.
