@@ -240,3 +240,49 @@ test "a name that looks like a formula can't run in a spreadsheet" with scenario
     expect run_command("grades log --height 1 --by-hole").stdout.contains("'=A1")
   })
 }
+
+const holes_header = "hole,collar_m,dip_deg,length_m\n"
+const rocks_header = "hole,from_m,to_m,rock\n"
+const samples_header = "hole,from_m,to_m,cu_ppm,limit_ppm,round\n"
+
+fn write_tables(hole_rows: Str, rock_rows: Str, sample_rows: Str) {
+  write_file("holes", hole_rows)
+  write_file("rocks", rock_rows)
+  write_file("samples", sample_rows)
+}
+
+const upward_complaint =
+  "down has to be negative, so a dip above 0 needs --allow-upward (for a hole that really goes up)"
+
+test "a table that writes down as positive is refused, unless upward holes are allowed"
+    with scenarios {
+  with_example(() => {
+    before = saved_log()
+    write_tables(
+      holes_header + "A,1200,90,30\n",
+      rocks_header,
+      samples_header + "A,0,15,2000,,1\nA,15,30,9000,,1\n",
+    )
+    for out in ["log", "new"] {
+      expect run_command("pack holes rocks samples --out {out}")
+        == refusal(1, "holes: line 2: {upward_complaint}")
+    }
+
+    expect saved_log() == before and scenarios.read_file_bytes("new") is none
+
+    expect run_command("pack holes rocks samples --out log --allow-upward") == CommandResult {}
+    expect report_rows("grades log --height 15") == [
+      "1215.000,0.9000,100.0,15.000,15.000,0.000,0.000,0.000",
+      "1200.000,0.2000,100.0,15.000,15.000,0.000,0.000,0.000",
+    ]
+  })
+}
+
+test "one hole that rises slightly is refused among others" with scenarios {
+  with_example(() => {
+    hole_rows = holes_header + "A,1200,-60,30\nB,1200,0.01,30\nC,1200,-90,30\n"
+    write_tables(hole_rows, rocks_header, samples_header)
+    expect run_command("pack holes rocks samples --out log")
+      == refusal(1, "holes: line 3: {upward_complaint}")
+  })
+}
