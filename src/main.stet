@@ -35,6 +35,15 @@ claim before io.save(_, bytes, _) {
     and found == stored
 }
 
+// No log is saved with a hole that goes upward, unless the command line allowed it.
+claim before io.save(_, bytes, _) {
+  last cli.read<Command>(_, _, _, _, _) returned command
+    and command is :pack(options)
+    and last reader.read(log) returned found
+    and log == bytes
+    and (options.allow_upward or every hole in found { hole.dip <= 0 })
+}
+
 claim never uses files except [files.read, io.save]
 
 // Turns copper drilling logs into grades for each level of a pit.
@@ -45,7 +54,14 @@ type Command =
   | pieces(log: cli.File, Levels)  // list each hole's pieces, and the sample that counts in each
   | grades(log: cli.File, Grades)  // print each level's grade, and the coverage behind it
 
-data Pack { holes: cli.File, rocks: cli.File, samples: cli.File, out: cli.File }
+data Pack {
+  holes: cli.File,
+  rocks: cli.File,
+  samples: cli.File,
+  out: cli.File,
+  allow_upward: Bool,  // take a dip above 0 for a hole that's drilled upward
+}
+
 data Dump { table: tables.Table = :samples }
 
 data Levels {
