@@ -14,9 +14,6 @@ SPEC.md is a brief, so these were decided without the owner.
 5. **Do holes bend, and do a pit's steps differ in height?** Neither. A hole has one dip, and a run
    has one step height.
 6. **Which codes and which file layout?** None were given, so legacy/dcl.h defines them.
-7. **Should `pack` question a hole that goes upward?** It doesn't. So a table that writes down as
-   positive packs without a word, and its grades land in levels above the ground. `pack` could
-   refuse a positive dip unless an option allows it.
 8. **Does a coarser retest replace a finer result?** Yes. A retest coded -3 with a limit of 10,000
    ppm turns a measured 20 ppm into 5,000. A measurement under that limit could stand instead.
 9. **Do old logs have names that aren't UTF-8?** They're taken not to. `pieces` and `grades` refuse
@@ -38,10 +35,10 @@ SPEC.md is a brief, so these were decided without the owner.
 4. Each millimeter of core counts toward the one level of the pit that it lies in.
 5. A grade is weighted by length, and the lengths beside it account for all of the core.
 6. The new reader finds just what the old one does, and a damaged log never yields a grade.
+7. `pack` never saves a hole that goes upward, unless `--allow-upward` was given.
 
 ## Other rules that a user would notice
-- A positive dip is a hole that's drilled upward, so a table that writes down as positive has to be
-  converted first.
+- A dip above 90 is refused with or without `--allow-upward`.
 - A level includes its floor, so a horizontal hole that runs along a floor is in the level above it.
 - Grades are weighted by length along the hole, and not by height or density.
 - A `cu_ppm` of 0 is a measurement of no copper. A blank one is refused.

@@ -40,6 +40,11 @@ output couldn't be written, and 4 if the C module and the new reader disagree.
 | rocks | `hole`, `from_m`, `to_m`, `rock` |
 | samples | `hole`, `from_m`, `to_m`, `cu_ppm`, `limit_ppm` (the detection limit), `round` (higher for a retest) |
 
+Many mines write down as positive, and a table can't say which it means. So `pack` refuses any dip
+above 0, unless you give it `--allow-upward`. With that option the sign is taken on trust: a positive
+dip is a hole that's drilled upward, and a table that writes down as positive puts its grades in the
+wrong levels. The other commands need no option to read a log with upward holes.
+
 Depths are measured along the hole, to the millimeter. `cu_ppm` is a whole number, or a code:
 
 | Code | Means | Counts as |
@@ -89,6 +94,8 @@ apart from the reader, that nothing panics is only tested.
 **Packing**
 - `pack` saves only a log whose records all make sense, and the program writes no other file. That
   the log has every row of your tables, and that it never replaces one of them, is only tested.
+- No log is saved with a dip above 0, unless `--allow-upward` was given. That other dips are
+  accepted, and what the refusal says, are only tested.
 
 ## What's checked at run time
 - Nothing is proved about the C module, which runs in a sandbox. On every run, `pack` checks that

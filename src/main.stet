@@ -131,7 +131,7 @@ fn read_table(file: cli.File, add: fn(Str) fails tables.BadTable) {
 }
 
 fn pack(options: Pack) {
-  var draft = tables.Draft()
+  var draft = tables.Draft(options.allow_upward)
   read_table(options.holes, table => draft.add_holes(table))
   read_table(options.rocks, table => draft.add_rocks(table))
   read_table(options.samples, table => draft.add_samples(table))

@@ -10,15 +10,17 @@ const rocks_table: Str = embed "../example/rocks.csv"
 const samples_table: Str = embed "../example/samples.csv"
 
 // Runs a test's commands on a machine that has these tables, and the log that's packed from them.
-fn with_tables(hole_rows: Str, rock_rows: Str, sample_rows: Str, scene: fn()) {
+fn with_tables(hole_rows: Str, rock_rows: Str, sample_rows: Str, options: Str, scene: fn()) {
   files = [("holes", hole_rows.bytes), ("rocks", rock_rows.bytes), ("samples", sample_rows.bytes)]
   scenarios.run(main, autostart: false, files: files, () => {
-    expect run_command("pack holes rocks samples --out log") == CommandResult {}
+    expect run_command("pack holes rocks samples --out log {options}") == CommandResult {}
     scene()
   })
 }
 
-fn with_example(scene: fn()) { with_tables(holes_table, rocks_table, samples_table, scene) }
+fn with_example(scene: fn()) {
+  with_tables(holes_table, rocks_table, samples_table, "", scene)
+}
 
 fn refusal(exit_code: u8, message: Str) -> CommandResult {
   CommandResult { exit_code, stderr: "drillcore: {message}\n" }
@@ -226,7 +228,7 @@ test "pack, pieces and grades match a model that looks at each millimeter" (
   request: model.Request,
 ) with scenarios {
   (hole_rows, rock_rows, sample_rows) = model.input_tables(drilled)
-  with_tables(hole_rows, rock_rows, sample_rows, () => {
+  with_tables(hole_rows, rock_rows, sample_rows, model.pack_options(drilled), () => {
     expect report_rows("pieces log {request.level_options()}")
       == model.expected_pieces(drilled, request)
     expect report_rows("grades log {request.options()}") == model.expected_rows(drilled, request)
@@ -235,10 +237,16 @@ test "pack, pieces and grades match a model that looks at each millimeter" (
 
 test "a name that looks like a formula can't run in a spreadsheet" with scenarios {
   hole_rows = "hole,collar_m,dip_deg,length_m\n=A1,0,0,1\n"
-  with_tables(hole_rows, "hole,from_m,to_m,rock", "hole,from_m,to_m,cu_ppm,limit_ppm,round", () => {
-    expect run_command("pieces log --height 1").stdout.contains("'=A1")
-    expect run_command("grades log --height 1 --by-hole").stdout.contains("'=A1")
-  })
+  with_tables(
+    hole_rows,
+    "hole,from_m,to_m,rock",
+    "hole,from_m,to_m,cu_ppm,limit_ppm,round",
+    "",
+    () => {
+      expect run_command("pieces log --height 1").stdout.contains("'=A1")
+      expect run_command("grades log --height 1 --by-hole").stdout.contains("'=A1")
+    },
+  )
 }
 
 const holes_header = "hole,collar_m,dip_deg,length_m\n"

@@ -76,6 +76,10 @@ pub fn input_tables(holes: [Drilled]) -> (Text, Text, Text) {
   (hole_rows, rock_rows, sample_rows)
 }
 
+pub fn pack_options(holes: [Drilled]) -> Text {
+  if holes.any(hole => hole.slant is :rising) { "--allow-upward" } else { "" }
+}
+
 pub fn Request.level_options(self) -> Text {
   "--height {fixed(@height, 3)} --datum {fixed(@datum, 3)}"
 }

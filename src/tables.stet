@@ -34,18 +34,22 @@ type Entry { stored: raw.Hole, checked: Hole }
 
 // Collects rows into a log. Each row is checked as it's added, so that a mistake is reported by its
 // line. Add the holes first.
-pub type Draft { by_name: Map<Text, Entry> }
+pub type Draft { allow_upward: Bool, by_name: Map<Text, Entry> }
   claim every name, entry in @by_name {
     holes.is_valid_hole(entry.stored)
       and entry.stored.name == name.bytes
       and entry.stored.length == entry.checked.length
+      and (@allow_upward or entry.stored.dip <= 0)
   }
 
-pub fn Draft.new() -> Draft { Draft { by_name: Map() } }
+// Many mines write down as positive, and a table can't say which it means. So a dip above 0 is
+// refused unless `allow_upward` says that it's meant.
+pub fn Draft.new(allow_upward: Bool) -> Draft { Draft { allow_upward, by_name: Map() } }
 
 pub fn Draft.add_holes(edit self, table: Str) {
   each_row<HoleRow>(table, row => {
     if @by_name.has(row.hole) { fail Problem.repeated_name }
+    if row.dip_deg > 0 and not @allow_upward { fail Problem.upward }
     stored = raw.Hole {
       name: to_name(row.hole),
       collar: i32(row.collar_m.units),
@@ -86,6 +90,7 @@ pub fn Draft.add_samples(edit self, table: Str) {
 pub fn Draft.finish(self) -> List<raw.Hole> {
   // So `pack` never saves a log that `pieces` or `grades` would refuse.
   claim holes.is_valid_log(result)
+  claim @allow_upward or every hole in result { hole.dip <= 0 }
 
   @by_name.map((_, entry) => entry.stored)
 }

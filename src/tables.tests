@@ -3,8 +3,8 @@ import ./examples { small_holes }
 const holes_header = "hole,collar_m,dip_deg,length_m\n"
 const samples_header = "hole,from_m,to_m,cu_ppm,limit_ppm,round\n"
 
-fn draft_of(hole_rows: Str) -> Draft {
-  var draft = Draft()
+fn draft_of(hole_rows: Str, allow_upward: Bool = false) -> Draft {
+  var draft = Draft(allow_upward)
   draft.add_holes(holes_header + hole_rows)
   draft
 }
@@ -50,15 +50,15 @@ fn made_valid(hole: raw.Hole, at: Size) -> raw.Hole {
 
 test "a valid log's tables read back as the same log" (generated: List<raw.Hole>) {
   log = List.filled_by(generated.size, at => made_valid(generated[at], at))
-  var draft = Draft()
+  var draft = Draft(allow_upward: true)
   draft.add_holes(write(log, :holes))
   draft.add_rocks(write(log, :rocks))
   draft.add_samples(write(log, :samples))
   expect draft.finish() == log
 }
 
-fn complaint_about_holes(rows: Str) -> Text {
-  _ = draft_of(rows) catch e { return e.message }
+fn complaint_about_holes(rows: Str, allow_upward: Bool = false) -> Text {
+  _ = draft_of(rows, allow_upward) catch e { return e.message }
   "accepted"
 }
 
@@ -76,14 +76,26 @@ fn complaint_about_samples(table: Str) -> Text {
 
 fn complaint_about_sample(row: Str) -> Text { complaint_about_samples(samples_header + row) }
 
-expect complaint_about_holes("A,-2147483.648,90,16777.215") == "accepted"
+expect complaint_about_holes("A,-2147483.648,90,16777.215", allow_upward: true) == "accepted"
 expect complaint_about_holes("A,0,0,1\nA,0,0,1") == "line 3: an earlier hole has the same name"
 expect complaint_about_holes("A,0,-600,1") == "line 2: the dip has to be from -90 to 90 degrees"
 expect complaint_about_holes("{"A".repeat(256)},0,0,1") == "line 2: a name has to fit in 255 bytes"
 expect complaint_about_holes("A,0,0,16777.216") == "length_m: must be 0 to 16777.215, on line 2"
 
-expect complaint_about_holes("A,0,90.01,1") == "line 2: the dip has to be from -90 to 90 degrees"
+expect complaint_about_holes("A,0,90.01,1", allow_upward: true)
+  == "line 2: the dip has to be from -90 to 90 degrees"
+
 expect complaint_about_holes("{"A".repeat(255)},0,0,1") == "accepted"
+
+test "a dip needs upward holes to be allowed exactly if it's above 0" {
+  for dip in ["-90", "-0.01", "-0", "0", "+0.00"] {
+    expect complaint_about_holes("A,0,{dip},1") == "accepted"
+  }
+
+  for dip in ["0.01", "+45", "90", "90.01", "600"] {
+    expect complaint_about_holes("A,0,{dip},1") == "line 2: {Problem.upward.message}"
+  }
+}
 
 expect complaint_about_rock("a,0,1,skarn") == "line 2: the table of holes has no hole by that name"
 
