@@ -30,3 +30,13 @@ test "a difference after records that agree is listed, and so is a record that t
     "hole 1, sample 3: old reader: A1,0.005,65.536,-3,10,258; new reader: nothing",
   ]
 }
+
+test "names that differ only in bytes that can't be printed are listed differently" {
+  var in_c = small_holes(), in_stet = small_holes()
+  (in_c[0].name, in_stet[0].name) = (['A', 1], ['A', 2])
+  (in_c[0].rocks[0].name, in_stet[0].rocks[0].name) = ([0xc4, '1'], [0xd6, '1'])
+  expect differences(:read(in_c), :read(in_stet))[1..] == [
+    `hole 1: old reader: A\x01,-0.002,-90.00,197.121; new reader: A\x02,-0.002,-90.00,197.121`,
+    `hole 1, rock 1: old reader: A\x01,0.001,0.512,\xC41; new reader: A\x01,0.001,0.512,\xD61`,
+  ]
+}

@@ -294,3 +294,37 @@ test "one hole that rises slightly is refused among others" with scenarios {
       == refusal(1, "holes: line 3: {upward_complaint}")
   })
 }
+
+test "the Latin-1 names of an old log stay apart when it's dumped and packed again" with scenarios {
+  first = raw.Hole {
+    name: [0xc5, '7'],
+    collar: 1_200_000,
+    dip: -9000,
+    length: 10_000,
+    rocks: [
+      raw.Rock { from: 0, to: 5000, name: [0xc4, '1'] },
+      raw.Rock { from: 5000, to: 10_000, name: [0xd6, '1'] },
+    ],
+    samples: [
+      raw.Sample { from: 0, to: 5000, copper: 100, limit: 0, round: 1 },
+      raw.Sample { from: 5000, to: 10_000, copper: 9000, limit: 0, round: 1 },
+    ],
+  }
+
+  second = raw.Hole { ..first, name: [0xd8, '7'], rocks: [], samples: [] }
+  with_example(() => {
+    write_file("latin1", Legacy.pack([first, second]))
+    for table in ["holes", "rocks", "samples"] {
+      write_file("./{table}", run_command("dump latin1 --table {table}").stdout)
+    }
+
+    expect scenarios.read_file("rocks")
+      == rocks_header + "\\xC57,0.000,5.000,\\xC41\n\\xC57,5.000,10.000,\\xD61\n"
+    expect run_command("pack holes rocks samples --out log") == CommandResult {}
+    expect report_rows("grades log --height 15 --by-hole --by-rock") == [
+      `\xC57,1185.000,\xC41,0.0100,100.0,5.000,5.000,0.000,0.000,0.000`,
+      `\xC57,1185.000,\xD61,0.9000,100.0,5.000,5.000,0.000,0.000,0.000`,
+      `\xD87,1185.000,,,0.0,10.000,0.000,0.000,0.000,10.000`,
+    ]
+  })
+}
