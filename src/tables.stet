@@ -1,7 +1,7 @@
 // A log as the three CSV tables that geologists keep: its holes, its rocks and its samples.
 import csv
-import printf
 import ./holes { Hole, Problem }
+import ./names
 import ./raw
 
 pub type Meters = Decimal(3)  // So its units are millimeters.
@@ -183,17 +183,17 @@ pub fn write(log: [raw.Hole], table: Table) -> Text {
 }
 
 pub fn hole_cells(hole: raw.Hole) -> List<Text> {
-  [show_name(hole.name), meters(hole.collar), Degrees.units(hole.dip).text(), meters(hole.length)]
+  [names.show(hole.name), meters(hole.collar), Degrees.units(hole.dip).text(), meters(hole.length)]
 }
 
 pub fn rock_cells(hole: raw.Hole, rock: raw.Rock) -> List<Text> {
-  [show_name(hole.name), meters(rock.from), meters(rock.to), show_name(rock.name)]
+  [names.show(hole.name), meters(rock.from), meters(rock.to), names.show(rock.name)]
 }
 
 pub fn sample_cells(hole: raw.Hole, sample: raw.Sample) -> List<Text> {
   limit = if sample.limit == 0 { "" } else { "{sample.limit}" }
   [
-    show_name(hole.name),
+    names.show(hole.name),
     meters(sample.from),
     meters(sample.to),
     "{sample.copper}",
@@ -203,6 +203,3 @@ pub fn sample_cells(hole: raw.Hole, sample: raw.Sample) -> List<Text> {
 }
 
 pub fn meters(millimeters: Int) -> Text { Meters.units(millimeters).text() }
-
-// A stored name hasn't been checked, and may hold any bytes.
-fn show_name(name: [u8]) -> Text { printf.replace_control_chars(name.utf8_lossy()) }
