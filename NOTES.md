@@ -16,9 +16,6 @@ SPEC.md is a brief, so these were decided without the owner.
 6. **Which codes and which file layout?** None were given, so legacy/dcl.h defines them.
 8. **Does a coarser retest replace a finer result?** Yes. A retest coded -3 with a limit of 10,000
    ppm turns a measured 20 ppm into 5,000. A measurement under that limit could stand instead.
-9. **Do old logs have names that aren't UTF-8?** They're taken not to. `pieces` and `grades` refuse
-   such a log. `dump` prints U+FFFD for each bad byte, so packing its tables again can merge two
-   rocks, such as Ä1 and Ö1 in Latin-1. Given the encoding, the names could be converted.
 10. **Are names that only look alike the same?** No. A rock with a no-break space after it gets its
     own rows in `grades --by-rock`, as does one that an old log pads with spaces. Such names could
     be merged or refused.
@@ -36,6 +33,8 @@ SPEC.md is a brief, so these were decided without the owner.
 5. A grade is weighted by length, and the lengths beside it account for all of the core.
 6. The new reader finds just what the old one does, and a damaged log never yields a grade.
 7. `pack` never saves a hole that goes upward, unless `--allow-upward` was given.
+8. Two different names that aren't UTF-8, or that have control characters, never come out of `dump`
+   alike.
 
 ## Other rules that a user would notice
 - A dip above 90 is refused with or without `--allow-upward`.
@@ -47,6 +46,10 @@ SPEC.md is a brief, so these were decided without the owner.
 - Every column has to be there once, in any order and any case. Other columns are ignored, even if
   they share a name, and so are plain spaces and tabs around a cell.
 - Names of holes and rocks are compared exactly, including their case.
+- In a name, marks that change the direction of text, and Unicode's line and paragraph separators,
+  count as control characters. So `pack`, `pieces` and `grades` refuse them, and `dump` escapes them.
+- To `pack`, a name that `dump` escaped is like any other. Each `\xC4` takes four of its 255 bytes,
+  and spaces around it are dropped, so names that differ only in those spaces become one.
 - A quoted cell may have several lines. But if it also has as many commas as a row, with two bare
   numbers among them, the table is refused, since stray quotes seem to have swallowed rows.
 - One record that makes no sense, such as an unknown code or an interval past the end of its hole,

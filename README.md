@@ -59,6 +59,12 @@ round wins, and then the later row. Where rocks overlap, the later row wins.
 A grade is the mean over the tested core, to the nearest ppm, and is blank if none was tested.
 Coverage is the share of the core that was tested, rounded down.
 
+An old log may have a name that isn't UTF-8, or that has a control character. `dump` and `compare`
+print each of its bytes outside 20 to 7E (hex), and each of its backslashes, as `\x` and two capital
+hex digits. So Ä1 in Latin-1 becomes `\xC41`. Every other name prints as it is, which means that a
+sound name that's really spelled `\xC41` looks the same. `pack` takes such text as it stands, and
+guesses no encoding.
+
 ## What's proved
 **Reading a log**
 - The new reader accepts a log exactly if it follows the layout, checksum included, and then gives
@@ -73,6 +79,9 @@ Coverage is the share of the core that was tested, rounded down.
 - No piece or grade is worked out from a log that the reader or the check refused.
 - Given the two readers' answers, the comparison finds no difference exactly when they're the same.
   That `compare` runs both readers, what it lists and its exit code are only tested.
+- Two different names that aren't UTF-8, or that have control characters, are never turned into the
+  same text, and that text is printable ASCII. Every other name is left as it is. Just how the bytes
+  are spelled, and that `dump` and `compare` print that text, are only tested.
 
 **Pieces and grades**
 - A hole's pieces run from its collar to its end with no gap or overlap, and add up exactly to its

@@ -1,6 +1,6 @@
 // Shows a log's stored names, which haven't been checked and may hold any bytes.
-import printf
 
+// A name that isn't printable text has its odd bytes and its backslashes spelled out, as in \xC41.
 pub fn show(name: [u8]) -> Text {
   // A printable name is left as it is. Any other comes out in plain ASCII, and loses nothing.
   claim if is_printable(name) {
@@ -9,8 +9,35 @@ pub fn show(name: [u8]) -> Text {
     unescaped(result.bytes) == name and every byte in result.bytes { 0x20 <= byte <= 0x7e }
   }
 
-  printf.replace_control_chars(name.utf8_lossy())
+  if name.utf8() is some(text) and not text.chars.any(char => char.is_unsafe_to_print()) {
+    return text
+  }
+
+  var shown = ""
+  for at, byte in name {
+    invariant unescaped(shown.bytes) == name[..at]
+    invariant every each in shown.bytes { 0x20 <= each <= 0x7e }
+
+    // No escape is left half written, for the next bytes to finish.
+    invariant every i in max(shown.size - 3, 0)..shown.size { shown.bytes[i] != '\\' }
+
+    spec before = shown.bytes
+    if byte is ' '..='~' and byte != '\\' {
+      shown.push(byte)
+      prove shown.bytes[..shown.size - 1] == before
+      prove unescaped(shown.bytes) == unescaped(before) + [byte]
+    } else {
+      shown.add("\\x{hex_digit(byte / 16)}{hex_digit(byte % 16)}")
+      prove shown.size == before.size + 4
+      prove shown.bytes[..shown.size - 4] == before
+      prove unescaped(shown.bytes) == unescaped(before) + [byte]
+    }
+  }
+
+  shown
 }
+
+fn hex_digit(value: u8) -> Char { Char("0123456789ABCDEF"[Int(value)]) }
 
 // So two different names that aren't printable never look alike.
 pub proof fn stay_apart(one: [u8], other: [u8]) {

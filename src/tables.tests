@@ -131,7 +131,7 @@ expect complaint_about_sample("A,0,1.0005,5,,1")
 test "a record that makes no sense is still written, and can't control the terminal" {
   rock = raw.Rock { from: 9, to: 2, name: concat(["a,\x1b", [0xff]]) }
   expect write([raw.Hole { ..small_holes()[0], rocks: [rock] }], :rocks)
-    == "hole,from_m,to_m,rock\nA1,0.009,0.002,\"a,\u{fffd}\u{fffd}\"\n"
+    == "hole,from_m,to_m,rock\nA1,0.009,0.002,\"a,\\x1B\\xFF\"\n"
 }
 
 test "two ditto marks don't hide the row between them" {
