@@ -328,3 +328,37 @@ test "the Latin-1 names of an old log stay apart when it's dumped and packed aga
     ]
   })
 }
+
+test "a spreadsheet's empty rows are passed over in all three tables" with scenarios {
+  hole_rows = holes_header + "A,1200,-90,30\n,,,\nB,1190,0,10\n,,,\r\n,,,\n"
+  rock_rows =
+    "hole,from_m,to_m,rock,notes\n , ,\t,,\nA,0,10,Ä1,\n\"\",\"\",\" \",,\nA,10,30,qz\\py,\n   \n"
+  sample_rows =
+    samples_header + "A,0,15,2000,,1\n,,\nA,15,30,9000,,1\nB,0,10,4500,,1\n,,,,,,,,\n,,,,,"
+  with_tables(hole_rows, rock_rows, sample_rows, "", () => {
+    expect report_rows("grades log --height 15") == [
+      "1185.000,0.3000,100.0,25.000,25.000,0.000,0.000,0.000",
+      "1170.000,0.9000,100.0,15.000,15.000,0.000,0.000,0.000",
+    ]
+    expect run_command("dump log --table rocks")
+      == CommandResult { stdout: rocks_header + "A,0.000,10.000,Ä1\nA,10.000,30.000,qz\\py\n" }
+  })
+}
+
+test "a row with only a note is refused, and the empty rows above it count as lines"
+    with scenarios {
+  with_example(() => {
+    write_tables(holes_header + "A,1200,-90,30\n", rocks_header, """
+      hole,from_m,to_m,cu_ppm,limit_ppm,round,notes
+      A,0,15,2000,,1,
+      ,,,,,,
+      ,,,,,,
+      ,,,,,,box 7 is at the lab
+
+      """)
+    expect run_command("pack holes rocks samples --out log") == refusal(
+      1,
+      "samples: from_m: is empty, but must be a number with at most 3 decimal places, on line 5",
+    )
+  })
+}
