@@ -307,3 +307,79 @@ test "every table writes a name as it is if it's printable, and escapes it if no
   for table in Table.all { expect csv.rows(write(log, table), ',')[1][0] == expected }
   expect csv.rows(write(log, :rocks), ',')[1][3] == expected
 }
+
+// Cells with nothing in them, as they're written in a table.
+table Empty | cell: Str {
+  bare      | ""
+  spaces    | "  "
+  tab       | "\t"
+  quoted    | `""`
+  inside    | "\" \t\""
+  outside   | " \"\"\t"
+}
+
+type EmptyRow = List<Empty> where 1 <= it.size <= 9
+type EmptyRows = List<(u8, EmptyRow)> where it.size <= 6
+
+test "empty rows change nothing, but count as lines" (
+  table: Table,
+  empty_rows: EmptyRows,
+  note: Other,
+  ending: csv.LineEnding,
+) {
+  names: List<Text> = ["A", "B", "C"]
+  plain = [header_of(table) + [note.cell]] + names.map(name => sound_row(table, name) + [note.cell])
+  var rows = copy plain
+  for (at, cells) in empty_rows {
+    rows.insert(1 + Int(at) % rows.size, cells.map(empty => copy empty.cell))
+  }
+
+  text = lines_of(rows).replace("\n", ending.text())
+  expected = log_from(table, lines_of(plain), names)
+  expect log_from(table, text, names) == expected
+  expect log_from(table, text + ending.text(), names) == expected
+
+  line = text.count("\n") + 2
+  expect complaint_about(table, "{text}\nA", names)
+    == "a row has a different number of cells than the header, on line {line}"
+}
+
+fn complaint_about(table: Table, text: Str, names: [Text]) -> Text {
+  _ = log_from(table, text, names) catch e { return e.message }
+  "accepted"
+}
+
+test "a row with anything in any cell is never passed over" {
+  table = each(Table.holes, :rocks, :samples)
+  header = header_of(table) + ["notes"]
+  for anything in [
+    "x",
+    "0",
+    `""""`,
+    `","`,
+    "\"\n\"",
+    "\"\r\"",
+    "\x0c",
+    "\x00",
+    "\u{a0}",
+    "\u{feff}",
+  ] {
+    for width in 1..=header.size + 1 {
+      for at in 0..width {
+        var row = List.filled(width, copy "")
+        row[at] = anything
+        text = lines_of([header, ["", ""], row])
+        expect complaint_about(table, text, ["A"]).ends_with("on line 3")
+      }
+    }
+  }
+}
+
+test "a line of commas in a note isn't a row" {
+  text = "hole,from_m,to_m,rock,notes\nA,0,1,skarn,\"grey\n,,\nhard\"\n,,\nA,2,1,skarn,\n"
+  expect complaint_about(:rocks, text, ["A"])
+    == "line 6: the interval has to end deeper than it starts"
+}
+
+// Only rows after the header are passed over.
+expect complaint_about_samples(",,,,,\n" + samples_header) == "there's no column named hole"
