@@ -35,6 +35,7 @@ SPEC.md is a brief, so these were decided without the owner.
 7. `pack` never saves a hole that goes upward, unless `--allow-upward` was given.
 8. Two different names that aren't UTF-8, or that have control characters, never come out of `dump`
    alike.
+9. `pack` never leaves out a row that has anything in it.
 
 ## Other rules that a user would notice
 - A dip above 90 is refused with or without `--allow-upward`.
@@ -45,6 +46,8 @@ SPEC.md is a brief, so these were decided without the owner.
 - The log's fields limit a hole to 16,777.215 m, a name to 255 bytes and a round to 65,535.
 - Every column has to be there once, in any order and any case. Other columns are ignored, even if
   they share a name, and so are plain spaces and tabs around a cell.
+- A row isn't empty if it has a no-break space, or a line break in quotes. An empty row above the
+  header is taken for the header, unless it's a line with no characters at all.
 - Names of holes and rocks are compared exactly, including their case.
 - In a name, marks that change the direction of text, and Unicode's line and paragraph separators,
   count as control characters. So `pack`, `pieces` and `grades` refuse them, and `dump` escapes them.

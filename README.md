@@ -40,6 +40,10 @@ output couldn't be written, and 4 if the C module and the new reader disagree.
 | rocks | `hole`, `from_m`, `to_m`, `rock` |
 | samples | `hole`, `from_m`, `to_m`, `cu_ppm`, `limit_ppm` (the detection limit), `round` (higher for a retest) |
 
+After the header, a row whose cells are all empty, or only spaces and tabs, is passed over, however
+many cells it has. Its line still counts in messages. A row with anything in any cell is read or
+refused, even if that's in a column that `pack` doesn't use.
+
 Many mines write down as positive, and a table can't say which it means. So `pack` refuses any dip
 above 0, unless you give it `--allow-upward`. With that option the sign is taken on trust: a positive
 dip is a hole that's drilled upward, and a table that writes down as positive puts its grades in the
@@ -118,13 +122,14 @@ apart from the reader, that nothing panics is only tested.
 - The two readers agree, on generated and damaged logs.
 - Reading the CSV tables and the options, and printing the reports. The tables of generated logs
   read back the same, and the whole path from tables to `pieces` and `grades` is compared with a
-  model that looks at one millimeter at a time. Other columns change nothing, and a table with
-  stray quotes in its notes is read in full or refused.
+  model that looks at one millimeter at a time. Other columns and empty rows change nothing, a
+  row with anything in it is never passed over, and a table with stray quotes in its notes is read
+  in full or refused.
 - test/sanitizers.sh runs the C module and its glue, src/legacy.c, under AddressSanitizer,
   LeakSanitizer and UBSan. It packs 20,000 logs as memory runs out at each allocation, and reads a
   million changed ones. Stet's side of each call is a stand-in there. The script says that it was
   skipped if the C compiler has no sanitizers.
 - test/large.py runs every command on a mine of 2,000 holes and 450,000 samples. Each takes under a
-  second.
+  second. It also packs a table that ends in a million empty rows.
 
 `stet prove --thorough` checks the proofs, and `stet test --thorough --scripts` runs all the tests.

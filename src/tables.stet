@@ -103,7 +103,7 @@ fn to_name(text: Str) -> raw.Name {
 fn each_row<Row: csv.Csv + Owned>(table: Str, handle: fn(Row) fails Problem) {
   columns = csv.column_names<Row>()
   strict = csv.repair(table, ',', csv.Leniency { trim_around_quotes: true })
-  text = number_other_columns(strict, columns) catch e { fail BadTable { message: "{e}" } }
+  text = tidied(strict, columns) catch e { fail BadTable { message: "{e}" } }
   var rows = csv.named_reader(text, ',') catch e { fail BadTable { message: "{e}" } }
   check_quotes(rows.names, rows.line)
   rows.rename_columns(column_name) catch e { fail BadTable { message: "{e}" } }
@@ -129,18 +129,29 @@ fn each_row<Row: csv.Csv + Owned>(table: Str, handle: fn(Row) fails Problem) {
 
 fn column_name(heading: Str) -> Text { heading.trim().lower_ascii() }
 
-// The reader refuses any heading that's repeated, so each that isn't one of `columns` gets its
-// position in front. It keeps its text, since that may have line breaks, which messages count.
-fn number_other_columns(table: Str, columns: [Text]) -> Text {
-  var header = csv.reader(table, ','), changes = List<csv.Change>()
-  if not header.next() { return table }
-  for at, heading in header.row {
+// Rewrites the parts of a table that mean nothing to `pack`, but that a reader with column names
+// would refuse. Every line keeps its number, for messages.
+fn tidied(table: Str, columns: [Text]) -> Text {
+  var rows = csv.reader(table, ','), changes = List<csv.Change>()
+  if not rows.next() { return table }
+
+  // No heading may be repeated, so each that isn't one of `columns` gets its position in front. It
+  // keeps its text, since that may have line breaks.
+  for at, heading in rows.row {
     if columns.has(column_name(heading)) { continue }
-    changes.push(:set(header.row_number, at, "{at}: {heading}"))
+    changes.push(:set(rows.row_number, at, "{at}: {heading}"))
   }
 
+  // An empty row may have any number of cells, so it becomes a blank line, which the reader skips.
+  while rows.next() {
+    if rows.row.all(cell => cell.bytes.all(byte => byte is ' ' | '\t')) {
+      changes.append([:remove(rows.row_number), :insert(rows.row_number, [])])
+    }
+  }
+
+  if changes.is_empty() { return table }
   csv.with_changes(table, csv.Writer.for_programs(','), changes) catch csv.MissingRow(_) {
-    panic("the header was just read")
+    panic("those rows were just read")
   }
 }
 

@@ -178,6 +178,11 @@ fn log_from(table: Table, text: Str, names: [Text]) -> List<raw.Hole> {
   draft.finish()
 }
 
+fn complaint_about(table: Table, text: Str, names: [Text]) -> Text {
+  _ = log_from(table, text, names) catch e { return e.message }
+  "accepted"
+}
+
 fn lines_of(rows: [List<Text>]) -> Text { rows.map(cells => cells.join(",")).join("\n") }
 
 test "whatever is typed in a column of notes, a table is read in full or refused" {
@@ -244,14 +249,8 @@ test "other columns change nothing, and a mistake is still given its line" (
   expect log_from(table, text, ["A"]) == log_from(table, lines_of(plain), ["A"])
 
   line = text.lines().size + 1
-  complaint = {
-    _ = log_from(table, "{text}\nA", ["A"])
-    "accepted"
-  } catch e {
-    e.message
-  }
-
-  expect complaint == "a row has a different number of cells than the header, on line {line}"
+  expect complaint_about(table, "{text}\nA", ["A"])
+    == "a row has a different number of cells than the header, on line {line}"
 }
 
 test "of two columns that are used and have one name, neither is chosen" {
@@ -342,11 +341,6 @@ test "empty rows change nothing, but count as lines" (
   line = text.count("\n") + 2
   expect complaint_about(table, "{text}\nA", names)
     == "a row has a different number of cells than the header, on line {line}"
-}
-
-fn complaint_about(table: Table, text: Str, names: [Text]) -> Text {
-  _ = log_from(table, text, names) catch e { return e.message }
-  "accepted"
 }
 
 test "a row with anything in any cell is never passed over" {

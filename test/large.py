@@ -82,5 +82,15 @@ def worst_hole():
     assert {(row["cu_pct"], row["coverage_pct"]) for row in grades} == {("100.0000", "100.0")}
 
 
+def whole_sheet():
+    """Two samples, and then every other row that a spreadsheet has room for."""
+    check([("X", 0, -90, 1000)], [], [("X", 0, 500, 100, 1), ("X", 500, 1000, 9000, 1)], "15")
+    with open("samples", "a") as file:
+        file.write(",,,,,\r\n" * (2**20 - 3))
+    run("pack", "holes", "rocks", "samples", "--out", "padded")
+    assert run("dump", "padded") == run("dump", "log")
+
+
 whole_mine()
 worst_hole()
+whole_sheet()
