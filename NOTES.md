@@ -1,29 +1,7 @@
 # Notes
 
 ## Open questions
-SPEC.md is a brief, so these were decided without the owner.
-
-1. **What is "too little copper to measure" worth?** It counts as half of the sample's detection
-   limit, as is usual in mining. Reports show how much length was counted that way.
-2. **Can a retest that's coded lost or untested erase an earlier result?** No. It has no result, so
-   the earlier one stands.
-3. **Which of two overlapping samples of the same round counts?** The one that's later in the log.
-   They aren't averaged, and the log isn't refused.
-4. **What does "compares raw intervals" compare?** What the old C reader and the new reader find in
-   the same log, before any code or overlap is interpreted.
-5. **Do holes bend, and do a pit's steps differ in height?** Neither. A hole has one dip, and a run
-   has one step height.
-6. **Which codes and which file layout?** None were given, so legacy/dcl.h defines them.
-8. **Does a coarser retest replace a finer result?** Yes. A retest coded -3 with a limit of 10,000
-   ppm turns a measured 20 ppm into 5,000. A measurement under that limit could stand instead.
-10. **Are names that only look alike the same?** No. A rock with a no-break space after it gets its
-    own rows in `grades --by-rock`, as does one that an old log pads with spaces. Such names could
-    be merged or refused.
-11. **Should names be protected from a spreadsheet's guesses?** Only from running as a formula, and
-    not in `dump`. A spreadsheet may show the hole 007 as 7, and 3-12 as a date. A ' before them
-    would stop that, but other programs would take it for part of the name.
-12. **Must a table end in a line break?** No, since many don't. So one that was cut short in its
-    last cell packs, with 4000 read as 40. Requiring the line break would catch that.
+None.
 
 ## Rules that must always hold
 1. The pieces of a hole add up exactly to its length in millimeters, with no gap and no overlap.
@@ -38,6 +16,12 @@ SPEC.md is a brief, so these were decided without the owner.
 9. `pack` never leaves out a row that has anything in it.
 
 ## Other rules that a user would notice
+- Overlapping samples are never averaged, and their log isn't refused.
+- A retest that's below a coarse limit replaces a finer measurement. So one that's coded -3 with a
+  limit of 10,000 ppm turns a measured 20 ppm into 5,000.
+- `compare` looks at the records as they're stored, before any code or overlap is interpreted.
+- Holes don't bend: each has one dip. A run has one step height for the whole pit.
+- The codes and the layout of a log are those that legacy/dcl.h defines.
 - A dip above 90 is refused with or without `--allow-upward`.
 - A level includes its floor, so a horizontal hole that runs along a floor is in the level above it.
 - Grades are weighted by length along the hole, and not by height or density.
@@ -48,9 +32,14 @@ SPEC.md is a brief, so these were decided without the owner.
   they share a name, and so are plain spaces and tabs around a cell.
 - A row isn't empty if it has a no-break space, or a line break in quotes. An empty row above the
   header is taken for the header, unless it's a line with no characters at all.
-- Names of holes and rocks are compared exactly, including their case.
-- In a name, marks that change the direction of text, and Unicode's line and paragraph separators,
-  count as control characters. So `pack`, `pieces` and `grades` refuse them, and `dump` escapes them.
+- A table needn't end in a line break. So one that was cut short in its last cell packs, with 4000
+  read as 40.
+- Names of holes and rocks are compared exactly, including their case. Names that only look alike
+  are different: a rock with a no-break space after it gets its own rows in `grades --by-rock`, as
+  does one that an old log pads with spaces.
+- In a name, these count as control characters too: marks that change the direction of text, Unicode's
+  line and paragraph separators, and the private U+10FE80 to U+10FEFF. So `pack`, `pieces` and
+  `grades` refuse them, and `dump` and `compare` escape them.
 - To `pack`, a name that `dump` escaped is like any other. Each `\xC4` takes four of its 255 bytes,
   and spaces around it are dropped, so names that differ only in those spaces become one.
 - A quoted cell may have several lines. But if it also has as many commas as a row, with two bare
@@ -63,3 +52,5 @@ SPEC.md is a brief, so these were decided without the owner.
 - In `pieces`, `sample` counts from 1 within its hole, in the order that `dump` prints.
 - `pieces` and `grades` put a ' before a name that a spreadsheet would run as a formula, and may put
   quotes around every cell of a row that has a minus sign. `dump` adds no such mark.
+- No name is protected from a spreadsheet's other guesses, so it may show the hole 007 as 7, and 3-12
+  as a date.
