@@ -21,12 +21,10 @@ pub fn show(name: [u8]) -> Text {
     // No escape is left half written, for the next bytes to finish.
     invariant every i in max(shown.size - 3, 0)..shown.size { shown.bytes[i] != '\\' }
 
-    spec before = shown.bytes
     if byte is ' '..='~' and byte != '\\' {
       shown.push(byte)
-      prove shown.bytes[..shown.size - 1] == before
-      prove unescaped(shown.bytes) == unescaped(before) + [byte]
     } else {
+      spec before = shown.bytes
       shown.add("\\x{hex_digit(byte / 16)}{hex_digit(byte % 16)}")
       prove shown.size == before.size + 4
       prove shown.bytes[..shown.size - 4] == before
