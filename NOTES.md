@@ -10,17 +10,28 @@ None.
 4. Each millimeter of core counts toward the one level of the pit that it lies in.
 5. A grade is weighted by length, and the lengths beside it account for all of the core.
 6. The new reader finds just what the old one does, and a damaged log never yields a grade.
-7. `pack` never saves a hole that goes upward, unless `--allow-upward` was given.
+7. `pack` never saves a hole or a survey that goes upward, unless `--allow-upward` was given.
 8. Two different names that aren't UTF-8, or that have control characters, never come out of `dump`
    alike.
 9. `pack` never leaves out a row that has anything in it.
+10. Surveys change only the level that core counts toward. Each millimeter keeps its rock and its
+    sample, and counts exactly once.
+11. A path has no jumps and gathers no rounding: surveys that all repeat a hole's own dip change no
+    piece and no grade.
+12. Every old log gives the answers that it gave before, and a log with no surveys is packed byte for
+    byte as it was. A program from before surveys refuses a log that has any.
 
 ## Other rules that a user would notice
 - Overlapping samples are never averaged, and their log isn't refused.
 - A retest that's below a coarse limit replaces a finer measurement. So one that's coded -3 with a
   limit of 10,000 ppm turns a measured 20 ppm into 5,000.
 - `compare` looks at the records as they're stored, before any code or overlap is interpreted.
-- Holes don't bend: each has one dip. A run has one step height for the whole pit.
+- A run has one step height for the whole pit.
+- Each millimeter of core has the dip of the survey that's nearest its middle, or of the shallower of
+  two. The hole's own dip is a survey at depth 0, and at one depth the later row counts.
+- A survey that's replaced is still checked, kept in the log, dumped and counted by `compare`. A
+  hole's own dip is still checked when a survey replaces it, and `if_straight_m` still uses it.
+- A log with surveys begins with DCL2, so an older program says that it isn't a drilling log.
 - The codes and the layout of a log are those that legacy/dcl.h defines.
 - A dip above 90 is refused with or without `--allow-upward`.
 - A level includes its floor, so a horizontal hole that runs along a floor is in the level above it.
@@ -38,19 +49,19 @@ None.
   are different: a rock with a no-break space after it gets its own rows in `grades --by-rock`, as
   does one that an old log pads with spaces.
 - In a name, these count as control characters too: marks that change the direction of text, Unicode's
-  line and paragraph separators, and the private U+10FE80 to U+10FEFF. So `pack`, `pieces` and
-  `grades` refuse them, and `dump` and `compare` escape them.
+  line and paragraph separators, and the private U+10FE80 to U+10FEFF. So `pack`, `pieces`,
+  `grades` and `trace` refuse them, and `dump` and `compare` escape them.
 - To `pack`, a name that `dump` escaped is like any other. Each `\xC4` takes four of its 255 bytes,
   and spaces around it are dropped, so names that differ only in those spaces become one.
 - A quoted cell may have several lines. But if it also has as many commas as a row, with two bare
   numbers among them, the table is refused, since stray quotes seem to have swallowed rows.
-- One record that makes no sense, such as an unknown code or an interval past the end of its hole,
-  stops `pack`, `pieces` and `grades`. `dump` and `compare` still read such a log.
+- One record that makes no sense, such as an unknown code or a survey past the end of its hole,
+  stops `pack`, `pieces`, `grades` and `trace`. `dump` and `compare` still read such a log.
 - `pack` replaces the file that `--out` names, all at once, unless it's one of the tables.
 - `grades` lists holes in the log's order, levels from the top down, and rocks by name. A level that
   no hole reaches has no row, and core with no logged rock has a blank rock.
 - In `pieces`, `sample` counts from 1 within its hole, in the order that `dump` prints.
-- `pieces` and `grades` put a ' before a name that a spreadsheet would run as a formula, and may put
-  quotes around every cell of a row that has a minus sign. `dump` adds no such mark.
+- `pieces`, `grades` and `trace` put a ' before a name that a spreadsheet would run as a formula, and
+  may put quotes around every cell of a row that has a minus sign. `dump` adds no such mark.
 - No name is protected from a spreadsheet's other guesses, so it may show the hole 007 as 7, and 3-12
   as a date.
