@@ -1,5 +1,5 @@
-// Drill holes that make sense: every interval lies within its hole, and every code is known.
-// Lengths are in millimeters.
+// Drill holes that make sense: every interval and survey lies within its hole, and every code is
+// known. Lengths are in millimeters.
 import ./raw
 
 pub const pure_copper = 1_000_000  // In parts per million.
@@ -13,6 +13,7 @@ pub type Copper = measured(Ppm) | below_limit(DetectionLimit) | lost | untested
 
 pub data Rock { from: Depth, to: Depth, name: Text }
 pub data Sample { from: Depth, to: Depth, copper: Copper, round: u16 }
+pub data Survey { depth: Depth, dip: Dip }
 
 pub type Hole {
   pub readonly name: Text,
@@ -21,10 +22,12 @@ pub type Hole {
   pub readonly length: Depth,
   pub readonly rocks: List<Rock> = [],
   pub readonly samples: List<Sample> = [],
+  pub readonly surveys: List<Survey> = [],
 }
   claim @length > 0
   claim every rock in @rocks { rock.from < rock.to <= @length }
   claim every sample in @samples { sample.from < sample.to <= @length }
+  claim every survey in @surveys { survey.depth <= @length }
 
 pub table Problem | message: Str {
   bad_name        | "a name has to be UTF-8 text, not blank and without control characters"
@@ -36,16 +39,20 @@ pub table Problem | message: Str {
   no_length       | "the hole has no length"
   backward        | "the interval has to end deeper than it starts"
   past_the_end    | "the interval goes past the end of the hole"
+  deep_survey     | "the survey is past the end of the hole"
   unknown_code    | "the only codes are -1 (lost), -2 (untested) and -3 (below the limit)"
   too_much_copper | "the copper or its detection limit is over 1,000,000 ppm"
   no_limit        | "a sample with the code -3 needs a detection limit"
 }
 
-// Returns a hole with no intervals yet.
+// Returns a hole with no intervals or surveys yet.
 pub fn Hole.start(stored: raw.Hole) -> Hole {
   claim succeeds == is_valid_head(stored)
   claim if succeeds {
-    has_head(result, stored) and result.rocks == [] and result.samples == []
+    has_head(result, stored)
+      and result.rocks == []
+      and result.samples == []
+      and result.surveys == []
   }
 
   name = check_name(stored.name)
@@ -67,6 +74,14 @@ pub fn Hole.add_sample(edit self, stored: raw.Sample) {
   check_interval(stored.from, stored.to, @length)
   copper = copper_of(stored)
   @samples.push(Sample { from: stored.from, to: stored.to, copper, round: stored.round })
+}
+
+pub fn Hole.add_survey(edit self, stored: raw.Survey) {
+  claim succeeds == is_valid_survey(stored, @length)
+
+  if stored.depth > @length { fail Problem.deep_survey }
+  dip = Dip.of(stored.dip) else fail Problem.bad_dip
+  @surveys.push(Survey { depth: stored.depth, dip })
 }
 
 fn check_name(bytes: [u8]) -> Text {
@@ -177,6 +192,10 @@ spec fn is_valid_sample(sample: raw.Sample, length: Int) -> Bool {
     and -3 <= sample.copper <= 1_000_000
     and sample.limit <= 1_000_000
     and (sample.copper != -3 or sample.limit > 0)
+}
+
+spec fn is_valid_survey(survey: raw.Survey, length: Int) -> Bool {
+  survey.depth <= length and -9000 <= survey.dip <= 9000
 }
 
 spec fn is_valid_name(bytes: [u8]) -> Bool {

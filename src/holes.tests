@@ -25,6 +25,15 @@ expect Hole.start(raw.Hole { ..stored_hole(), dip: 9000 }).dip == 9000
 expect Hole.start(raw.Hole { ..stored_hole(), dip: -9001 }) fails :bad_dip
 expect Hole.start(raw.Hole { ..stored_hole(), length: 0 }) fails :no_length
 
+test "a survey may be anywhere from the collar to the end, with any dip that a hole may have" {
+  var hole = Hole.start(stored_hole())
+  hole.add_survey(raw.Survey { depth: 10, dip: -9000 })
+  hole.add_survey(raw.Survey { depth: 0, dip: 9000 })
+  expect hole.add_survey(raw.Survey { depth: 11, dip: 0 }) fails :deep_survey
+  expect hole.add_survey(raw.Survey { depth: 5, dip: each(-9001, 9001) }) fails :bad_dip
+  expect hole.surveys == [Survey { depth: 10, dip: -9000 }, Survey { depth: 0, dip: 9000 }]
+}
+
 test "a record that makes no sense is found by its place" {
   expect check_all([stored_hole(), stored_hole()]) fails BadRecord {
     place: "hole 2 (A)",

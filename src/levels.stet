@@ -1,27 +1,19 @@
 // Cuts a straight hole where it crosses the floors of the pit's levels. Each millimeter of core
 // belongs to the level that holds its middle. Only the sine of the dip is rounded.
-import ./holes { Depth, Dip, Hole }
+import ./courses { Rise, billion, rise_of }
+import ./holes { Depth, Hole }
 
 // The levels' floors are `height` millimeters apart, above and below the one at `datum`.
 pub data Pit { height: Height, datum: i32 = 0 }
 pub type Height = Int where 1 <= it <= 0x7fff_ffff
 
-const billion = 1_000_000_000
-
 // `rise` is the elevation that's gained along each millimeter, in billionths of a millimeter.
 pub data Course { collar: i32, rise: Rise }
-pub type Rise = Int where -billion <= it <= billion
 
 pub fn Course.of(hole: Hole) -> Course {
   claim result.collar == hole.collar and result.rise == rise_of(hole.dip)
 
   Course { collar: hole.collar, rise: rise_of(hole.dip) }
-}
-
-// Its value isn't proved, but levels.tests checks it at every dip.
-fn rise_of(dip: Dip) -> Rise {
-  sine = (F64(dip) / 100.0).to_radians().sin()
-  (sine * F64(billion)).round().to_int(-billion, billion) else panic("a sine is from -1 to 1")
 }
 
 // The millimeter that starts at `depth` has its middle in the level whose floor is at `floor`.

@@ -23,6 +23,9 @@ pub data Sample {
   round: u16,   // Higher for a retest.
 }
 
+// The dip that was measured at one depth, in hundredths of a degree.
+pub data Survey { depth: U24, dip: i16 }
+
 // Why some bytes can't be read as a log.
 pub table Damage | message: Str {
   not_a_log      | "this isn't a drilling log"
