@@ -21,6 +21,10 @@ pub fn Leg.elevation(self, depth: Depth) -> Int { @start + (depth - @from) * @ri
 
 // Returns a leg for each depth that was surveyed, from the collar down.
 pub fn legs(hole: Hole) -> List<Leg> {
+  // The legs run from the collar to the end, and are on the path at every millimeter.
+  claim reach(result, hole.length)
+  claim every leg in result { is_on_path(leg, hole) }
+
   surveys = counted_surveys(hole)
   var path = List<Leg>(), from: Depth = 0, start = Int(hole.collar) * billion
   for at, survey in surveys {
@@ -46,4 +50,59 @@ fn counted_surveys(hole: Hole) -> List<Survey> {
   dips[0] = hole.dip
   for survey in hole.surveys { dips[survey.depth] = survey.dip }
   dips.keys().sorted().map(depth => Survey { depth, dip: dips[depth] })
+}
+
+// The rest of this file states the rules, one millimeter at a time.
+
+pub spec fn reach(path: [Leg], end: Int) -> Bool {
+  path.size > 0
+    and path[0].from == 0
+    and path[path.size - 1].to == end
+    and (every leg in path { leg.from <= leg.to <= end })
+    and every at in 1..path.size { path[at - 1].from < path[at - 1].to == path[at].from }
+}
+
+pub spec fn is_on_path(leg: Leg, hole: Hole) -> Bool {
+  every depth in leg.from..=leg.to { along(leg, depth) == elevation_at(hole, depth) }
+}
+
+pub spec fn along(leg: Leg, depth: Int) -> Int { leg.start + (depth - leg.from) * leg.rise }
+
+// Each millimeter begins at exactly the elevation where the one before it ended.
+pub spec fn elevation_at(hole: Hole, depth: Int) -> Int {
+  if depth <= 0 { return billion * hole.collar }
+  elevation_at(hole, depth - 1) + rise_of(dip_at(hole, depth - 1))
+}
+
+// The dip of the millimeter that starts at `depth`.
+spec fn dip_at(hole: Hole, depth: Int) -> Dip {
+  surveyed_dip(hole.surveys, nearest(hole.surveys, depth)) else hole.dip
+}
+
+// The dip of the last survey at just this depth.
+spec fn surveyed_dip(surveys: [Survey], depth: Int) -> Dip? {
+  last = surveys.last() else return none
+  if last.depth == depth { last.dip } else { surveyed_dip(surveys[..surveys.size - 1], depth) }
+}
+
+// The surveyed depth that's nearest the middle of the millimeter that starts at `depth`.
+spec fn nearest(surveys: [Survey], depth: Int) -> Int {
+  claim is_surveyed(surveys, result)
+  claim not is_nearer(0, result, depth)
+  claim every survey in surveys { not is_nearer(survey.depth, result, depth) }
+
+  last = surveys.last() else return 0
+  earlier = nearest(surveys[..surveys.size - 1], depth)
+  if is_nearer(last.depth, earlier, depth) { last.depth } else { earlier }
+}
+
+// The collar always counts as surveyed.
+spec fn is_surveyed(surveys: [Survey], depth: Int) -> Bool {
+  depth == 0 or any survey in surveys { survey.depth == depth }
+}
+
+// Of two that are equally near, the shallower counts as nearer.
+spec fn is_nearer(one: Int, other: Int, depth: Int) -> Bool {
+  (to_one, to_other) = ((2 * depth + 1 - 2 * one).abs(), (2 * depth + 1 - 2 * other).abs())
+  to_one < to_other or (to_one == to_other and one < other)
 }

@@ -1,6 +1,6 @@
 // Adds up the pieces of every hole by the level that they lie in.
 import ./holes { Copper, Depth, Hole }
-import ./levels { Course, Pit }
+import ./levels { Pit }
 import ./pieces { Piece }
 import ./tallies { Tally, half_ppm }
 
@@ -143,7 +143,7 @@ spec fn belongs(
   grouping: Grouping,
   group: Group,
 ) -> Bool {
-  is_in_level = group.floor == levels.floor_at(Course.of(hole), depth, pit)
+  is_in_level = group.floor == levels.floor_at(hole, depth, pit)
   is_in_hole = match group.hole {
     some(at) => grouping.by_hole and at == hole_at
     none => not grouping.by_hole
@@ -182,7 +182,7 @@ proof fn piece_adds_its_millimeters(
   pit: Pit,
   grouping: Grouping,
 ) {
-  require pieces.is_right(piece, hole, Course.of(hole), pit), piece.from <= end <= piece.to
+  require pieces.is_right(piece, hole, pit), piece.from <= end <= piece.to
   decreases end
   claim every cell: Cell {
     from_hole(hole, hole_at, end, pit, grouping, cell)
@@ -192,6 +192,6 @@ proof fn piece_adds_its_millimeters(
 
   if end > piece.from {
     piece_adds_its_millimeters(piece, end - 1, hole, hole_at, pit, grouping)
-    pieces.the_rules_leave_no_choice(piece, hole, Course.of(hole), pit, end - 1)
+    pieces.the_rules_leave_no_choice(piece, hole, pit, end - 1)
   }
 }

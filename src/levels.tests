@@ -1,10 +1,18 @@
 import ./holes { Dip }
+import ./raw
 
 // Returns each level's floor, and the depth at which the hole leaves it.
 fn cuts(collar: i32, dip: Dip, length: Depth, pit: Pit) -> List<(Int, Int)> {
   var found = List<(Int, Int)>(), depth: Depth = 0
+  leg = courses.legs(Hole.start(raw.Hole {
+    name: copy "A".bytes,
+    collar,
+    dip: i16(dip),
+    length,
+  }))[0]
+
   while depth < length {
-    crossing = crossing_from(Course { collar, rise: rise_of(dip) }, depth, length, pit)
+    crossing = crossing_from(leg, depth, pit)
     found.push((crossing.floor, crossing.to))
     depth = crossing.to
   }

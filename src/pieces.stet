@@ -1,6 +1,7 @@
 // Cuts a hole into pieces that each have one level, one rock and one sample.
+import ./courses
 import ./holes { Copper, Depth, Hole, Rock, Sample }
-import ./levels { Course, Pit }
+import ./levels { Pit }
 import ./overlaps { Interval }
 
 // `rock` and `sample` are indexes into the hole's lists, and are none where nothing was logged.
@@ -12,39 +13,58 @@ pub fn cut(hole: Hole, pit: Pit) -> List<Piece> {
   claim result.sum(piece => piece.to - piece.from) == hole.length
   claim reach(result, hole.length)
 
-  claim every piece in result { is_right(piece, hole, Course.of(hole), pit) }
+  claim every piece in result { is_right(piece, hole, pit) }
 
-  course = Course.of(hole)
+  // A piece ends only where the level, the rock or the sample changes.
+  claim has_no_idle_cut(result)
+
+  legs = courses.legs(hole)
   rock_runs = overlaps.resolve(hole.rocks.map(rock_interval), hole.length)
   sample_runs = overlaps.resolve(hole.samples.map(sample_interval), hole.length)
 
-  var pieces = List<Piece>(), depth: Depth = 0, rock_at = 0, sample_at = 0
+  var pieces = List<Piece>(), depth: Depth = 0, leg_at = 0, rock_at = 0, sample_at = 0
   while depth < hole.length {
     invariant depth <= hole.length and reach(pieces, depth)
     invariant pieces.sum(piece => piece.to - piece.from) == depth
-    invariant every piece in pieces { is_right(piece, hole, course, pit) }
+    invariant every piece in pieces { is_right(piece, hole, pit) }
+    invariant has_no_idle_cut(pieces)
+    invariant depth >= hole.length
+      or (0 <= leg_at < legs.size and legs[leg_at].from <= depth < legs[leg_at].to)
     invariant overlaps.is_at(rock_runs, rock_at, depth, hole.length)
     invariant overlaps.is_at(sample_runs, sample_at, depth, hole.length)
 
+    leg = legs[leg_at]
     rock_run = rock_runs[rock_at]
     sample_run = sample_runs[sample_at]
-    crossing = levels.crossing_from(course, depth, hole.length, pit)
+    crossing = levels.crossing_from(leg, depth, pit)
     to = min(crossing.to, min(rock_run.to, sample_run.to))
-    pieces.push(Piece {
+    var piece = Piece {
       from: depth,
       to,
       floor: crossing.floor,
       rock: rock_run.winner,
       sample: sample_run.winner,
       copper: if sample_run.winner is some(at) { hole.samples[at].copper } else { :untested },
-    })
+    }
 
+    // A change of dip alone starts no new piece.
+    if pieces.last() is some(previous) and are_alike(previous, piece) {
+      piece.from = previous.from
+      _ = pieces.pop()
+    }
+
+    pieces.push(piece)
     depth = to
+    if leg.to == to { leg_at += 1 }
     if rock_run.to == to { rock_at += 1 }
     if sample_run.to == to { sample_at += 1 }
   }
 
   pieces
+}
+
+fn are_alike(one: Piece, other: Piece) -> Bool {
+  one.floor == other.floor and one.rock == other.rock and one.sample == other.sample
 }
 
 // Rocks all rank alike, so the one that was logged last wins.
@@ -69,9 +89,17 @@ pub spec fn reach(pieces: [Piece], end: Int) -> Bool {
     and every at in 1..pieces.size { pieces[at - 1].to == pieces[at].from }
 }
 
-pub spec fn is_right(piece: Piece, hole: Hole, course: Course, pit: Pit) -> Bool {
+spec fn has_no_idle_cut(pieces: [Piece]) -> Bool {
+  every at in 1..pieces.size {
+    pieces[at - 1].floor != pieces[at].floor
+      or pieces[at - 1].rock != pieces[at].rock
+      or pieces[at - 1].sample != pieces[at].sample
+  }
+}
+
+pub spec fn is_right(piece: Piece, hole: Hole, pit: Pit) -> Bool {
   has_copper_of_sample(piece, hole.samples)
-    and (every depth in piece.from..piece.to { levels.lies_in(course, depth, pit, piece.floor) })
+    and (every depth in piece.from..piece.to { levels.lies_in(hole, depth, pit, piece.floor) })
     and (every depth in piece.from..piece.to { rock_counts(hole.rocks, depth, piece.rock) })
     and (every depth in piece.from..piece.to { sample_counts(hole.samples, depth, piece.sample) })
 }
@@ -145,20 +173,14 @@ pub spec fn counted_copper(samples: [Sample], depth: Int) -> Copper {
 }
 
 // The rules leave no choice: each millimeter has one level, one rock and one sample that counts.
-pub proof fn the_rules_leave_no_choice(
-  piece: Piece,
-  hole: Hole,
-  course: Course,
-  pit: Pit,
-  depth: Int,
-) {
-  require is_right(piece, hole, course, pit), piece.from <= depth < piece.to
-  claim piece.floor == levels.floor_at(course, depth, pit)
+pub proof fn the_rules_leave_no_choice(piece: Piece, hole: Hole, pit: Pit, depth: Int) {
+  require is_right(piece, hole, pit), piece.from <= depth < piece.to
+  claim piece.floor == levels.floor_at(hole, depth, pit)
   claim piece.rock == counted_rock(hole.rocks, depth)
   claim piece.sample == counted_sample(hole.samples, depth)
   claim piece.copper == counted_copper(hole.samples, depth)
 
-  levels.only_one_level(course, depth, pit, piece.floor)
+  levels.only_one_level(hole, depth, pit, piece.floor)
 }
 
 // Adding a retest to the log changes nothing outside the depths that it covers.

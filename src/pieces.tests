@@ -43,3 +43,37 @@ test "rocks, samples and levels each cut the hole" {
     Piece { from: 10, to: 12, floor: -10, rock: none, sample: 0, copper: :measured(7) },
   ]
 }
+
+// Returns each piece's end and floor, in levels of 10 mm. A survey is (depth, dip).
+fn floors_along(collar: i32, length: Depth, surveys: [(Depth, i16)]) -> List<(Int, Int)> {
+  var hole = Hole.start(raw.Hole { name: copy "A".bytes, collar, dip: -9000, length })
+  for (depth, dip) in surveys { hole.add_survey(raw.Survey { depth, dip }) }
+  cut(hole, Pit { height: 10 }).map(piece => (Int(piece.to), piece.floor))
+}
+
+// A change of dip alone starts no new piece, and nor does one at a floor start two.
+expect floors_along(10, 20, [(8, -3000), (12, 0)]) == [(20, 0)]
+expect floors_along(10, 40, [(20, -3000)]) == [(10, 0), (30, -10), (40, -20)]
+
+// A hole may leave a level and come back.
+expect floors_along(2, 12, [(10, 9000)]) == [(2, 0), (8, -10), (12, 0)]
+
+// One that only touches a floor stays above it, and so does one that runs along it.
+expect floors_along(5, 12, [(10, each(9000, 0))]) == [(12, 0)]
+
+test "surveys at every millimeter that repeat the hole's dip gather no rounding" {
+  dip: i16 = each(-6000, -1, 4500)
+  straight = Hole.start(raw.Hole { name: copy "A".bytes, collar: 0, dip, length: 20_000 })
+  var surveyed = copy straight
+  for depth in 0..=straight.length { surveyed.add_survey(raw.Survey { depth, dip }) }
+  expect cut(surveyed, Pit { height: 1 }) == cut(straight, Pit { height: 1 })
+}
+
+test "the largest numbers don't overflow in a hole that bends" {
+  (collar, dip) = (each(i32.min_value(), i32.max_value()), each(i16(-9000), 9000))
+  var hole = Hole.start(raw.Hole { name: copy "A".bytes, collar, dip, length: 0xff_ffff })
+  hole.add_survey(raw.Survey { depth: 0xff_fffd, dip })
+  hole.add_survey(raw.Survey { depth: 0xff_ffff, dip: each(-9000, -1, 1, 9000) })
+  pit = Pit { height: each(10_000_000, 0x7fff_ffff), datum: each(i32.min_value(), i32.max_value()) }
+  expect 1 <= cut(hole, pit).size <= 3
+}
