@@ -4,6 +4,7 @@
 #include <string.h>
 
 static const uint8_t magic[4] = {'D', 'C', 'L', '1'};
+static const uint8_t survey_magic[sizeof magic] = {'D', 'C', 'L', '2'};
 enum { CHECKSUM_SIZE = 4 };
 
 static uint32_t checksum(const uint8_t *data, size_t size) {
@@ -45,9 +46,9 @@ static void put_name(dcl_packer *packer, dcl_name name) {
   put_bytes(packer, name.data, name.size);
 }
 
-void dcl_pack_begin(dcl_packer *packer, size_t hole_count) {
-  *packer = (dcl_packer){.status = DCL_OK};
-  put_bytes(packer, magic, sizeof magic);
+void dcl_pack_begin(dcl_packer *packer, size_t hole_count, bool has_surveys) {
+  *packer = (dcl_packer){.status = DCL_OK, .has_surveys = has_surveys};
+  put_bytes(packer, has_surveys ? survey_magic : magic, sizeof magic);
   put_number(packer, hole_count, 4);
 }
 
@@ -58,6 +59,8 @@ void dcl_pack_hole(dcl_packer *packer, dcl_hole hole) {
   put_number(packer, hole.length, 3);
   put_number(packer, hole.rock_count, 4);
   put_number(packer, hole.sample_count, 4);
+  /* DCL1 has no room for this count, so there any but 0 is too large. */
+  put_number(packer, hole.survey_count, packer->has_surveys ? 4 : 0);
 }
 
 void dcl_pack_rock(dcl_packer *packer, dcl_rock rock) {
@@ -72,6 +75,11 @@ void dcl_pack_sample(dcl_packer *packer, dcl_sample sample) {
   put_number(packer, (uint32_t)sample.copper, 4);
   put_number(packer, sample.limit, 3);
   put_number(packer, sample.round, 2);
+}
+
+void dcl_pack_survey(dcl_packer *packer, dcl_survey survey) {
+  put_number(packer, survey.depth, 3);
+  put_number(packer, (uint16_t)survey.dip, 2);
 }
 
 dcl_status dcl_pack_end(dcl_packer *packer) {
@@ -106,13 +114,14 @@ static dcl_name get_name(dcl_reader *reader) {
 
 size_t dcl_read_begin(dcl_reader *reader, const uint8_t *log, size_t size) {
   *reader = (dcl_reader){.status = DCL_OK};
-  if (size < sizeof magic || memcmp(log, magic, sizeof magic) != 0) {
+  reader->has_surveys = size >= sizeof magic && memcmp(log, survey_magic, sizeof magic) == 0;
+  if (!reader->has_surveys && (size < sizeof magic || memcmp(log, magic, sizeof magic) != 0)) {
     reader->status = DCL_NOT_A_LOG;
   } else if (size < sizeof magic + CHECKSUM_SIZE) {
     reader->status = DCL_CUT_SHORT;
   } else {
     size_t end = size - CHECKSUM_SIZE;
-    dcl_reader trailer = {log + end, CHECKSUM_SIZE, DCL_OK};
+    dcl_reader trailer = {.next = log + end, .left = CHECKSUM_SIZE, .status = DCL_OK};
     if (get_number(&trailer, CHECKSUM_SIZE) != checksum(log, end)) reader->status = DCL_BAD_CHECKSUM;
     reader->next = log + sizeof magic;
     reader->left = end - sizeof magic;
@@ -130,6 +139,7 @@ dcl_hole dcl_read_hole(dcl_reader *reader) {
   hole.length = get_number(reader, 3);
   hole.rock_count = get_number(reader, 4);
   hole.sample_count = get_number(reader, 4);
+  hole.survey_count = reader->has_surveys ? get_number(reader, 4) : 0;
   return hole;
 }
 
@@ -151,7 +161,18 @@ dcl_sample dcl_read_sample(dcl_reader *reader) {
   return sample;
 }
 
+dcl_survey dcl_read_survey(dcl_reader *reader) {
+  dcl_survey survey;
+  survey.depth = get_number(reader, 3);
+  survey.dip = (int16_t)get_number(reader, 2);
+  reader->found_survey = true;
+  return survey;
+}
+
 dcl_status dcl_read_end(dcl_reader *reader) {
   if (reader->status == DCL_OK && reader->left > 0) reader->status = DCL_EXTRA_BYTES;
+  if (reader->status == DCL_OK && reader->has_surveys && !reader->found_survey) {
+    reader->status = DCL_NOT_A_LOG;
+  }
   return reader->status;
 }

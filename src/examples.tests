@@ -2,7 +2,7 @@
 import crc
 import ./raw
 
-// One of each kind of record, with negative numbers wherever they're allowed.
+// One of each kind of record but a survey, with negative numbers wherever they're allowed.
 pub fn small_holes() -> List<raw.Hole> {
   [
     raw.Hole {
@@ -38,6 +38,27 @@ pub fn small_body() -> List<u8> {
     [10, 0, 0],
     [2, 1],
   ])
+}
+
+// That hole with two surveys, and then a hole with none.
+pub fn surveyed_holes() -> List<raw.Hole> {
+  var holes = small_holes()
+  holes[0].surveys = [raw.Survey { depth: 0x030201, dip: -2 }, raw.Survey { depth: 7, dip: -9000 }]
+  holes.push(raw.Hole { name: copy "B".bytes, collar: 0, dip: 0, length: 1 })
+  holes
+}
+
+pub fn surveyed_body() -> List<u8> {
+  small = small_body()
+  (head, intervals) = (small[8..28], small[28..])
+  first = concat([head, [2, 0, 0, 0], intervals, [1, 2, 3], [0xfe, 0xff], [7, 0, 0], [0xd8, 0xdc]])
+  second = concat([[1], "B", [0; 4], [0; 2], [1, 0, 0], [0; 12]])
+  concat(["DCL2", [2, 0, 0, 0], first, second])
+}
+
+// Few generated logs have no survey, so this gives the older layout its share of each test.
+pub fn without_surveys(holes: [raw.Hole]) -> List<raw.Hole> {
+  holes.map(hole => raw.Hole { ..hole, surveys: [] })
 }
 
 pub fn with_checksum(body: [u8]) -> List<u8> { concat([body, crc.crc32(0, body).le_bytes()]) }

@@ -122,7 +122,7 @@ pub fn check_all(log: [raw.Hole]) -> List<Hole> {
   // A log is accepted exactly if every record in it makes sense.
   claim succeeds == is_valid_log(log)
 
-  // Every hole, rock and sample is carried over unchanged and in order, and none is added.
+  // Every hole, rock, sample and survey is carried over unchanged and in order, and none is added.
   claim if succeeds { carries_all(result, log) }
 
   var holes = List<Hole>(), names = Set<Text>()
@@ -138,7 +138,7 @@ pub fn check_all(log: [raw.Hole]) -> List<Hole> {
     names.add(hole.name)
 
     for at, rock in stored.rocks {
-      invariant has_head(hole, stored) and hole.samples == []
+      invariant has_head(hole, stored) and hole.samples == [] and hole.surveys == []
 
       // The rocks so far have been carried over, and were valid.
       invariant carries_rocks(hole.rocks, stored.rocks[..at])
@@ -151,11 +151,22 @@ pub fn check_all(log: [raw.Hole]) -> List<Hole> {
 
     for at, sample in stored.samples {
       invariant has_head(hole, stored) and carries_rocks(hole.rocks, stored.rocks)
-      invariant carries_samples(hole.samples, stored.samples[..at])
+      invariant carries_samples(hole.samples, stored.samples[..at]) and hole.surveys == []
       invariant every done in stored.samples[..at] { is_valid_sample(done, stored.length) }
 
       hole.add_sample(sample) catch problem {
         fail BadRecord { place: "{place}, sample {at + 1}", problem }
+      }
+    }
+
+    for at, survey in stored.surveys {
+      invariant has_head(hole, stored) and carries_rocks(hole.rocks, stored.rocks)
+      invariant carries_samples(hole.samples, stored.samples)
+      invariant carries_surveys(hole.surveys, stored.surveys[..at])
+      invariant every done in stored.surveys[..at] { is_valid_survey(done, stored.length) }
+
+      hole.add_survey(survey) catch problem {
+        fail BadRecord { place: "{place}, survey {at + 1}", problem }
       }
     }
 
@@ -176,7 +187,8 @@ pub spec fn is_valid_log(log: [raw.Hole]) -> Bool {
 pub spec fn is_valid_hole(hole: raw.Hole) -> Bool {
   is_valid_head(hole)
     and (every rock in hole.rocks { is_valid_rock(rock, hole.length) })
-    and every sample in hole.samples { is_valid_sample(sample, hole.length) }
+    and (every sample in hole.samples { is_valid_sample(sample, hole.length) })
+    and every survey in hole.surveys { is_valid_survey(survey, hole.length) }
 }
 
 spec fn is_valid_head(hole: raw.Hole) -> Bool {
@@ -209,6 +221,7 @@ spec fn carries_all(holes: [Hole], log: [raw.Hole]) -> Bool {
     has_head(hole, log[at])
       and carries_rocks(hole.rocks, log[at].rocks)
       and carries_samples(hole.samples, log[at].samples)
+      and carries_surveys(hole.surveys, log[at].surveys)
   }
 }
 
@@ -231,6 +244,12 @@ spec fn carries_samples(samples: [Sample], stored: [raw.Sample]) -> Bool {
       and sample.to == stored[at].to
       and sample.round == stored[at].round
       and is_copper_of(sample.copper, stored[at])
+  }
+}
+
+spec fn carries_surveys(surveys: [Survey], stored: [raw.Survey]) -> Bool {
+  surveys.size == stored.size and every at, survey in surveys {
+    survey.depth == stored[at].depth and survey.dip == stored[at].dip
   }
 }
 

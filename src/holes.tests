@@ -56,3 +56,11 @@ test "a record that makes no sense is found by its place" {
     raw.Hole { ..stored_hole(), samples: [stored_sample(5), too_deep] },
   ]) fails BadRecord { place: "hole 1 (A), sample 2", problem: :past_the_end }
 }
+
+test "a survey that makes no sense is refused, even if a later one replaces it" {
+  surveys: List<raw.Survey> = [raw.Survey { depth: 5, dip: 9001 }, raw.Survey { depth: 5, dip: 0 }]
+  expect check_all([raw.Hole { ..stored_hole(), surveys }]) fails BadRecord {
+    place: "hole 1 (A), survey 1",
+    problem: :bad_dip,
+  }
+}

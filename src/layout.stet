@@ -4,30 +4,42 @@ import ./raw
 
 // `log` is the log that holds just these holes.
 pub spec fn is_log_of(log: [u8], holes: [raw.Hole]) -> Bool {
-  fits(holes) and log == log_bytes(holes)
+  fits(holes, has_surveys(holes)) and log == log_bytes(holes)
 }
 
 spec fn log_bytes(holes: [raw.Hole]) -> [u8] {
-  body = "DCL1".bytes + holes_bytes(holes)
+  magic = if has_surveys(holes) { "DCL2".bytes } else { "DCL1".bytes }
+  body = magic + holes_bytes(holes, has_surveys(holes))
   body + u32_bytes(crc.crc32_of(0, body))
 }
 
+// Only a log with a survey has the newer layout. Below, `surveyed` says that it's that one.
+pub spec fn has_surveys(holes: [raw.Hole]) -> Bool {
+  any hole in holes { hole.surveys.size > 0 }
+}
+
 // Each count fits in its field. The types in raw.stet see to the other fields.
-pub spec fn fits(holes: [raw.Hole]) -> Bool {
-  holes.size < 1 << 32 and every hole in holes { hole_fits(hole) }
+pub spec fn fits(holes: [raw.Hole], surveyed: Bool) -> Bool {
+  holes.size < 1 << 32 and every hole in holes { hole_fits(hole, surveyed) }
 }
 
-pub spec fn hole_fits(hole: raw.Hole) -> Bool {
-  hole.rocks.size < 1 << 32 and hole.samples.size < 1 << 32
+pub spec fn hole_fits(hole: raw.Hole, surveyed: Bool) -> Bool {
+  hole.rocks.size < 1 << 32
+    and hole.samples.size < 1 << 32
+    and if surveyed { hole.surveys.size < 1 << 32 } else { hole.surveys.size == 0 }
 }
 
-pub spec fn holes_bytes(holes: [raw.Hole]) -> [u8] {
-  u32_bytes(holes.size) + holes.flat_map(hole_bytes)
+pub spec fn holes_bytes(holes: [raw.Hole], surveyed: Bool) -> [u8] {
+  u32_bytes(holes.size) + holes.flat_map(hole => hole_bytes(hole, surveyed))
 }
 
-pub spec fn hole_bytes(hole: raw.Hole) -> [u8] {
+pub spec fn hole_bytes(hole: raw.Hole, surveyed: Bool) -> [u8] {
   opaque
-  head_bytes(hole) + hole.rocks.flat_map(rock_bytes) + hole.samples.flat_map(sample_bytes)
+  head_bytes(hole)
+    + survey_count_bytes(hole.surveys.size, surveyed)
+    + hole.rocks.flat_map(rock_bytes)
+    + hole.samples.flat_map(sample_bytes)
+    + hole.surveys.flat_map(survey_bytes)
 }
 
 pub spec fn head_bytes(hole: raw.Hole) -> [u8] {
@@ -37,6 +49,11 @@ pub spec fn head_bytes(hole: raw.Hole) -> [u8] {
     + u24_bytes(hole.length)
     + u32_bytes(hole.rocks.size)
     + u32_bytes(hole.samples.size)
+}
+
+pub spec fn survey_count_bytes(count: Int, surveyed: Bool) -> [u8] {
+  opaque
+  if surveyed { u32_bytes(count) } else { [] }
 }
 
 pub spec fn rock_bytes(rock: raw.Rock) -> [u8] {
@@ -51,6 +68,11 @@ pub spec fn sample_bytes(sample: raw.Sample) -> [u8] {
     + i32_bytes(sample.copper)
     + u24_bytes(sample.limit)
     + u16_bytes(sample.round)
+}
+
+pub spec fn survey_bytes(survey: raw.Survey) -> [u8] {
+  opaque
+  u24_bytes(survey.depth) + i16_bytes(survey.dip)
 }
 
 pub spec fn name_bytes(name: raw.Name) -> [u8] {

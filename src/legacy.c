@@ -12,7 +12,8 @@ static Bytes from_name(dcl_name name) { return (Bytes){name.data, name.size}; }
 static void pack_hole(dcl_packer *packer, Hole hole) {
   dcl_pack_hole(packer, (dcl_hole){
     .name = to_name(hole.name), .collar = hole.collar, .dip = hole.dip, .length = hole.length,
-    .rock_count = hole.rocks.size, .sample_count = hole.samples.size});
+    .rock_count = hole.rocks.size, .sample_count = hole.samples.size,
+    .survey_count = hole.surveys.size});
   for (size_t i = 0; i < hole.rocks.size; i++) {
     Rock rock = hole.rocks.data[i];
     dcl_pack_rock(packer, (dcl_rock){.from = rock.from, .to = rock.to, .name = to_name(rock.name)});
@@ -23,11 +24,18 @@ static void pack_hole(dcl_packer *packer, Hole hole) {
       .from = sample.from, .to = sample.to, .copper = sample.copper, .limit = sample.limit,
       .round = sample.round});
   }
+  for (size_t i = 0; i < hole.surveys.size; i++) {
+    Survey survey = hole.surveys.data[i];
+    dcl_pack_survey(packer, (dcl_survey){.depth = survey.depth, .dip = survey.dip});
+  }
 }
 
 static StetOutcome legacy_pack(HoleList holes, StetOutcome ok(Bytes result)) {
+  bool has_surveys = false;
+  for (size_t i = 0; i < holes.size; i++) has_surveys |= holes.data[i].surveys.size > 0;
+
   dcl_packer packer;
-  dcl_pack_begin(&packer, holes.size);
+  dcl_pack_begin(&packer, holes.size, has_surveys);
   for (size_t i = 0; i < holes.size; i++) pack_hole(&packer, holes.data[i]);
 
   dcl_status status = dcl_pack_end(&packer);
@@ -51,6 +59,10 @@ static Hole read_hole(dcl_reader *reader) {
     stet_push(&hole.samples, (Sample){
       .from = sample.from, .to = sample.to, .copper = sample.copper, .limit = sample.limit,
       .round = sample.round});
+  }
+  for (size_t i = 0; i < head.survey_count && reader->status == DCL_OK; i++) {
+    dcl_survey survey = dcl_read_survey(reader);
+    stet_push(&hole.surveys, (Survey){.depth = survey.depth, .dip = survey.dip});
   }
   return hole;
 }

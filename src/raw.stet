@@ -11,6 +11,7 @@ pub data Hole {
   length: U24,
   rocks: List<Rock> = [],
   samples: List<Sample> = [],
+  surveys: List<Survey> = [],
 }
 
 pub data Rock { from: U24, to: U24, name: Name }

@@ -5,6 +5,7 @@ import ./layout
 import ./raw { Damage }
 
 const magic = "DCL1"
+const survey_magic = "DCL2"
 const checksum_size = 4
 
 pub fn read(log: [u8]) -> List<raw.Hole> {
@@ -21,14 +22,16 @@ pub fn read(log: [u8]) -> List<raw.Hole> {
     if layout.is_log_of(log, stored) { succeeds and result == stored }
   }
 
-  if not log.starts_with(magic) { fail Damage.not_a_log }
+  surveyed = log.starts_with(survey_magic)
+  if not surveyed and not log.starts_with(magic) { fail Damage.not_a_log }
   if log.size < magic.size + checksum_size { fail Damage.cut_short }
   end = log.size - checksum_size
   if log.le32(end) != crc.crc32(0, log[..end]) { fail Damage.bad_checksum }
 
   var input = cursor.new(log[magic.size..end])
-  holes = read_holes(edit input) catch cursor.Error(_) { fail Damage.cut_short }
+  holes = read_holes(edit input, surveyed) catch cursor.Error(_) { fail Damage.cut_short }
   if not input.is_at_end() { fail Damage.extra_bytes }
+  if surveyed and holes.all(hole => hole.surveys.is_empty()) { fail Damage.not_a_log }
   holes
 }
 
@@ -36,13 +39,15 @@ pub fn read(log: [u8]) -> List<raw.Hole> {
 // returns, and if the layout of some value comes next, it returns that value.
 
 // A count may be a lie, so here and below a list grows only as its records are read.
-fn read_holes(edit input: Cursor) -> List<raw.Hole> {
+fn read_holes(edit input: Cursor, surveyed: Bool) -> List<raw.Hole> {
   claim if succeeds {
-    layout.fits(result) and old input.rest == layout.holes_bytes(result) + input.rest
+    layout.fits(result, surveyed)
+      and old input.rest == layout.holes_bytes(result, surveyed) + input.rest
   }
 
   claim every stored: List<raw.Hole> {
-    if layout.fits(stored) and (old input.rest).starts_with(layout.holes_bytes(stored)) {
+    if layout.fits(stored, surveyed)
+        and (old input.rest).starts_with(layout.holes_bytes(stored, surveyed)) {
       succeeds and result == stored
     }
   }
@@ -50,36 +55,49 @@ fn read_holes(edit input: Cursor) -> List<raw.Hole> {
   count = read_u32(edit input)
   var holes = List<raw.Hole>()
   for at in 0..count {
-    invariant holes.size == at and layout.fits(holes)
+    invariant holes.size == at and layout.fits(holes, surveyed)
     invariant old input.rest
-      == layout.u32_bytes(count) + holes.flat_map(layout.hole_bytes) + input.rest
+      == layout.u32_bytes(count)
+        + holes.flat_map(hole => layout.hole_bytes(hole, surveyed))
+        + input.rest
     invariant every stored: List<raw.Hole> {
-      if layout.fits(stored) and (old input.rest).starts_with(layout.holes_bytes(stored)) {
+      if layout.fits(stored, surveyed)
+          and (old input.rest).starts_with(layout.holes_bytes(stored, surveyed)) {
         count == stored.size and holes == stored[..at]
       }
     }
 
     prove every stored: List<raw.Hole> {
-      if layout.fits(stored) and (old input.rest).starts_with(layout.holes_bytes(stored)) {
-        input.rest.starts_with(layout.hole_bytes(stored[at]))
+      if layout.fits(stored, surveyed)
+          and (old input.rest).starts_with(layout.holes_bytes(stored, surveyed)) {
+        input.rest.starts_with(layout.hole_bytes(stored[at], surveyed))
       }
     } by {
-      comes_next(old input.rest, layout.u32_bytes(count), stored, at, input.rest, layout.hole_bytes)
+      comes_next(
+        old input.rest,
+        layout.u32_bytes(count),
+        stored,
+        at,
+        input.rest,
+        hole => layout.hole_bytes(hole, surveyed),
+      )
     }
 
-    holes.push(read_hole(edit input))
+    holes.push(read_hole(edit input, surveyed))
   }
 
   holes
 }
 
-fn read_hole(edit input: Cursor) -> raw.Hole {
+fn read_hole(edit input: Cursor, surveyed: Bool) -> raw.Hole {
   claim if succeeds {
-    layout.hole_fits(result) and old input.rest == layout.hole_bytes(result) + input.rest
+    layout.hole_fits(result, surveyed)
+      and old input.rest == layout.hole_bytes(result, surveyed) + input.rest
   }
 
   claim every stored: raw.Hole {
-    if layout.hole_fits(stored) and (old input.rest).starts_with(layout.hole_bytes(stored)) {
+    if layout.hole_fits(stored, surveyed)
+        and (old input.rest).starts_with(layout.hole_bytes(stored, surveyed)) {
       succeeds and result == stored
     }
   }
@@ -90,9 +108,27 @@ fn read_hole(edit input: Cursor) -> raw.Hole {
   length = read_u24(edit input)
   rock_count = read_u32(edit input)
   sample_count = read_u32(edit input)
+  survey_count = read_survey_count(edit input, surveyed)
   rocks = read_rocks(edit input, rock_count)
   samples = read_samples(edit input, sample_count)
-  raw.Hole { name, collar, dip, length, rocks, samples }
+  surveys = read_surveys(edit input, survey_count)
+  raw.Hole { name, collar, dip, length, rocks, samples, surveys }
+}
+
+fn read_survey_count(edit input: Cursor, surveyed: Bool) -> u32 {
+  claim if succeeds {
+    (surveyed or result == 0)
+      and old input.rest == layout.survey_count_bytes(result, surveyed) + input.rest
+  }
+
+  claim every stored: u32 {
+    if (surveyed or stored == 0)
+        and (old input.rest).starts_with(layout.survey_count_bytes(stored, surveyed)) {
+      succeeds and result == stored
+    }
+  }
+
+  if surveyed { read_u32(edit input) } else { 0 }
 }
 
 fn read_rocks(edit input: Cursor, count: u32) -> List<raw.Rock> {
@@ -159,6 +195,34 @@ fn read_samples(edit input: Cursor, count: u32) -> List<raw.Sample> {
   samples
 }
 
+fn read_surveys(edit input: Cursor, count: u32) -> List<raw.Survey> {
+  claim if succeeds {
+    result.size == count and old input.rest == result.flat_map(layout.survey_bytes) + input.rest
+  }
+
+  claim every stored: List<raw.Survey> {
+    if stored.size == count and (old input.rest).starts_with(stored.flat_map(layout.survey_bytes)) {
+      succeeds and result == stored
+    }
+  }
+
+  var surveys = List<raw.Survey>()
+  for at in 0..count {
+    invariant surveys.size == at
+      and old input.rest == surveys.flat_map(layout.survey_bytes) + input.rest
+    invariant every stored: List<raw.Survey> {
+      if stored.size == count
+          and (old input.rest).starts_with(stored.flat_map(layout.survey_bytes)) {
+        surveys == stored[..at]
+      }
+    }
+
+    surveys.push(read_survey(edit input))
+  }
+
+  surveys
+}
+
 fn read_rock(edit input: Cursor) -> raw.Rock {
   claim if succeeds { old input.rest == layout.rock_bytes(result) + input.rest }
   claim every stored: raw.Rock {
@@ -181,6 +245,15 @@ fn read_sample(edit input: Cursor) -> raw.Sample {
     limit: read_u24(edit input),
     round: read_u16(edit input),
   }
+}
+
+fn read_survey(edit input: Cursor) -> raw.Survey {
+  claim if succeeds { old input.rest == layout.survey_bytes(result) + input.rest }
+  claim every stored: raw.Survey {
+    if (old input.rest).starts_with(layout.survey_bytes(stored)) { succeeds and result == stored }
+  }
+
+  raw.Survey { depth: read_u24(edit input), dip: read_i16(edit input) }
 }
 
 fn read_name(edit input: Cursor) -> raw.Name {

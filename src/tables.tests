@@ -30,6 +30,7 @@ fn made_valid(hole: raw.Hole, at: Size) -> raw.Hole {
     name: copy "Ñ \"{at}\", b".bytes,
     dip: hole.dip % 9001,
     length: max(hole.length, 1),
+    surveys: [],  // They have no table yet.
   }
 
   for nth, edit rock in valid.rocks {

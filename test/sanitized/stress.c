@@ -83,6 +83,9 @@ static HoleList any_holes(void) {
       stet_push(&hole.samples,
                 (Sample){any_bits(24), any_bits(24), any_bits(32), any_bits(24), any_bits(16)});
     }
+    for (int left = below(2) ? 0 : below(4); left > 0; left--) {
+      stet_push(&hole.surveys, (Survey){any_bits(24), any_bits(16)});
+    }
     stet_push(&holes, hole);
   }
   return holes;
@@ -125,8 +128,16 @@ static Bytes pack_as_memory_runs_out(HoleList holes) {
 
 static void check_that_no_value_is_cut_to_fit(void) {
   uint8_t long_name[256] = {0};
-  Hole holes[] = {{.length = 1 << 24}, {.name = {long_name, sizeof long_name}}};
-  for (int i = 0; i < 2; i++) assert(!legacy_pack((HoleList){&holes[i], 1}, keep_packed).is_ok);
+  Survey deep = {.depth = 1 << 24};
+  Hole holes[] = {
+    {.length = 1 << 24}, {.name = {long_name, sizeof long_name}}, {.surveys = {&deep, 1}}};
+  for (int i = 0; i < 3; i++) assert(!legacy_pack((HoleList){&holes[i], 1}, keep_packed).is_ok);
+
+  dcl_packer packer;
+  dcl_pack_begin(&packer, 1, false);
+  dcl_pack_hole(&packer, (dcl_hole){.survey_count = 1});
+  assert(dcl_pack_end(&packer) == DCL_TOO_LARGE);
+  free(packer.data);
 }
 
 int main(void) {
