@@ -191,6 +191,11 @@ pub spec fn is_valid_hole(hole: raw.Hole) -> Bool {
     and every survey in hole.surveys { is_valid_survey(survey, hole.length) }
 }
 
+// No dip is above 0, not even one that a survey replaces.
+pub spec fn never_rises(hole: raw.Hole) -> Bool {
+  hole.dip <= 0 and every survey in hole.surveys { survey.dip <= 0 }
+}
+
 spec fn is_valid_head(hole: raw.Hole) -> Bool {
   is_valid_name(hole.name) and -9000 <= hole.dip <= 9000 and hole.length > 0
 }

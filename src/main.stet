@@ -35,20 +35,20 @@ claim before io.save(_, bytes, _) {
     and found == stored
 }
 
-// No log is saved with a hole that goes upward, unless the command line allowed it.
+// No log is saved with a hole or a survey that goes upward, unless the command line allowed it.
 claim before io.save(_, bytes, _) {
   last cli.read<Command>(_, _, _, _, _) returned command
     and command is :pack(options)
     and last reader.read(log) returned found
     and log == bytes
-    and (options.allow_upward or every hole in found { hole.dip <= 0 })
+    and (options.allow_upward or every hole in found { holes.never_rises(hole) })
 }
 
 claim never uses files except [files.read, io.save]
 
 // Turns copper drilling logs into grades for each level of a pit.
 type Command =
-  | pack(Pack)  // pack three CSV tables into a log, with the C module
+  | pack(Pack)  // pack the CSV tables into a log, with the C module
   | dump(log: cli.File, Dump)  // print one of a log's tables, as it's stored
   | compare(log: cli.File)  // check that the old C reader and the new one find the same intervals
   | pieces(log: cli.File, Levels)  // list each hole's pieces, and the sample that counts in each
@@ -58,6 +58,7 @@ data Pack {
   holes: cli.File,
   rocks: cli.File,
   samples: cli.File,
+  surveys: cli.File?,  // a table of dips that were measured down the holes
   out: cli.File,
   allow_upward: Bool,  // take a dip above 0 for a hole that's drilled upward
 }
@@ -80,7 +81,11 @@ type Height = tables.Meters where 0.001 <= it <= 2_147_483.647
 Command is cli.Cli
 
 Pack is cli.Cli {
-  holes as "HOLES", rocks as "ROCKS", samples as "SAMPLES", out as "--out LOG"
+  holes as "HOLES",
+  rocks as "ROCKS",
+  samples as "SAMPLES",
+  surveys as "--surveys FILE",
+  out as "--out LOG"
 }
 
 Dump is cli.Cli { table as "--table" }
@@ -135,7 +140,13 @@ fn pack(options: Pack) {
   read_table(options.holes, table => draft.add_holes(table))
   read_table(options.rocks, table => draft.add_rocks(table))
   read_table(options.samples, table => draft.add_samples(table))
-  for input in [options.holes, options.rocks, options.samples] {
+  var inputs: List<cli.File> = [options.holes, options.rocks, options.samples]
+  if options.surveys is some(surveys) {
+    read_table(surveys, table => draft.add_surveys(table))
+    inputs.push(surveys)
+  }
+
+  for input in inputs {
     if is_same_file(input, options.out) {
       fail Failure { trouble: :cannot_start, message: "--out is one of the inputs" }
     }

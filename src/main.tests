@@ -362,3 +362,123 @@ test "a row with only a note is refused, and the empty rows above it count as li
     )
   })
 }
+
+const surveys_header = "hole,depth_m,dip_deg\n"
+
+// The tables and the figures in the tests that use this are the owner's.
+fn with_bent_holes(scene: fn()) {
+  scenarios.run(main, autostart: false, () => {
+    write_tables(
+      holes_header + "A,1205,-90,60\nB,1202,-45,20\nC,1190,-30,2.001\nD,1195,-30,4.001\n",
+      rocks_header + "A,0,60,porphyry\n",
+      samples_header + """
+        A,0,30,2000,,1
+        A,30,40,-1,,1
+        A,40,60,8000,,1
+        A,44,48,5000,,2
+        B,0,20,1000,,1
+        D,0,4.001,-3,100,1
+        """,
+    )
+    write_file(
+      "surveys",
+      """
+        Hole,azimuth_deg,dip_deg,depth_m
+        C,10,-90,1.001
+        A,45,-60,40
+        B,270,-30,0
+        ,,,
+        A,44,-90,20
+        B,271,30,20
+        A,45,-30,40
+        """,
+    )
+    expect run_command("pack holes rocks samples --surveys surveys --out log --allow-upward")
+      == CommandResult {}
+    scene()
+  })
+}
+
+test "a pack that's refused for its surveys changes no file" with scenarios {
+  with_bent_holes(() => {
+    (log, surveys) = (saved_log(), scenarios.read_file("surveys"))
+    write_file("deep", surveys_header + "A,60,-88\nA,60.001,-88\n")
+    pack_with = "pack holes rocks samples --surveys"
+    expect run_command("{pack_with} surveys --out log")
+      == refusal(1, "surveys: line 7: {upward_complaint}")
+    expect run_command("{pack_with} deep --out log")
+      == refusal(1, "deep: line 3: the survey is past the end of the hole")
+    expect run_command("{pack_with} holes --out log")
+      == refusal(1, "holes: there's no column named depth_m")
+    expect run_command("{pack_with} gone --out log") == refusal(2, "gone: no such file or folder")
+    expect run_command("{pack_with} surveys --out ./surveys --allow-upward")
+      == refusal(2, "--out is one of the inputs")
+    expect saved_log() == log and scenarios.read_file("surveys") == surveys
+  })
+}
+
+test "dump gives back every survey, and each hole's own dip" with scenarios {
+  with_bent_holes(() => {
+    expect run_command("dump log --table surveys") == CommandResult {
+      stdout: """
+        hole,depth_m,dip_deg
+        A,40.000,-60.00
+        A,20.000,-90.00
+        A,40.000,-30.00
+        B,0.000,-30.00
+        B,20.000,30.00
+        C,1.001,-90.00
+
+        """,
+    }
+
+    expect run_command("dump log --table holes").stdout.contains("\nB,1202.000,-45.00,20.000\n")
+  })
+}
+
+test "a table of surveys with no rows packs the same log as none" with scenarios {
+  with_example(() => {
+    expect run_command("dump log --table surveys") == CommandResult { stdout: surveys_header }
+    write_file("surveys", surveys_header + ",,\n")
+    expect run_command("pack holes rocks samples --surveys surveys --out new") == CommandResult {}
+    expect scenarios.read_file_bytes("new") == saved_log()
+  })
+}
+
+test "pieces and grades follow holes that bend" with scenarios {
+  with_bent_holes(() => {
+    expect run_command("pieces log --height 15") == CommandResult {
+      stdout: """
+        hole,from_m,to_m,level_m,rock,sample,round,status,cu_ppm,limit_ppm
+        A,0.000,5.000,1200.000,porphyry,1,1,measured,2000,
+        A,5.000,20.000,1185.000,porphyry,1,1,measured,2000,
+        A,20.000,30.000,1170.000,porphyry,1,1,measured,2000,
+        A,30.000,40.000,1170.000,porphyry,2,1,lost,,
+        A,40.000,44.000,1155.000,porphyry,3,1,measured,8000,
+        A,44.000,48.000,1155.000,porphyry,4,2,measured,5000,
+        A,48.000,60.000,1155.000,porphyry,3,1,measured,8000,
+        B,0.000,4.000,1200.000,,1,1,measured,1000,
+        B,4.000,16.000,1185.000,,1,1,measured,1000,
+        B,16.000,20.000,1200.000,,1,1,measured,1000,
+        C,0.000,2.001,1185.000,,,,untested,,
+        D,0.000,4.001,1185.000,,1,1,below_limit,,100
+
+        """,
+    }
+
+    expect run_command("grades log --height 15 --by-hole") == CommandResult {
+      stdout: """
+        hole,level_m,cu_pct,coverage_pct,length_m,measured_m,below_limit_m,lost_m,untested_m
+        A,1200.000,0.2000,100.0,5.000,5.000,0.000,0.000,0.000
+        A,1185.000,0.2000,100.0,15.000,15.000,0.000,0.000,0.000
+        A,1170.000,0.2000,50.0,20.000,10.000,0.000,10.000,0.000
+        A,1155.000,0.7400,100.0,20.000,20.000,0.000,0.000,0.000
+        B,1200.000,0.1000,100.0,8.000,8.000,0.000,0.000,0.000
+        B,1185.000,0.1000,100.0,12.000,12.000,0.000,0.000,0.000
+        C,1185.000,,0.0,2.001,0.000,0.000,0.000,2.001
+        D,1185.000,0.0050,100.0,4.001,0.000,4.001,0.000,0.000
+
+        """,
+    }
+  })
+}

@@ -1,4 +1,4 @@
-// A log as the three CSV tables that geologists keep: its holes, its rocks and its samples.
+// A log as the CSV tables that geologists keep: its holes, rocks, samples and surveys.
 import csv
 import ./holes { Hole, Problem }
 import ./names
@@ -23,9 +23,12 @@ data SampleRow {
   round: u16,
 }
 
+data SurveyRow { hole: Text, depth_m: Depth, dip_deg: Degrees }
+
 HoleRow is csv.Csv
 RockRow is csv.Csv
 SampleRow is csv.Csv
+SurveyRow is csv.Csv
 
 // Says what's wrong, and on which line.
 pub data BadTable { message: Text }
@@ -39,7 +42,7 @@ pub type Draft { allow_upward: Bool, by_name: Map<Text, Entry> }
     holes.is_valid_hole(entry.stored)
       and entry.stored.name == name.bytes
       and entry.stored.length == entry.checked.length
-      and (@allow_upward or entry.stored.dip <= 0)
+      and (@allow_upward or holes.never_rises(entry.stored))
   }
 
 // Many mines write down as positive, and a table can't say which it means. So a dip above 0 is
@@ -87,10 +90,24 @@ pub fn Draft.add_samples(edit self, table: Str) {
   })
 }
 
+pub fn Draft.add_surveys(edit self, table: Str) {
+  each_row<SurveyRow>(table, row => {
+    edit entry = @by_name.get(row.hole) else fail Problem.unknown_hole
+    if row.dip_deg > 0 and not @allow_upward { fail Problem.upward }
+    survey = raw.Survey {
+      depth: row.depth_m.units,
+      dip: i16.of(row.dip_deg.units) else fail Problem.bad_dip,
+    }
+
+    entry.checked.add_survey(survey)
+    entry.stored.surveys.push(survey)
+  })
+}
+
 pub fn Draft.finish(self) -> List<raw.Hole> {
   // So `pack` never saves a log that `pieces` or `grades` would refuse.
   claim holes.is_valid_log(result)
-  claim @allow_upward or every hole in result { hole.dip <= 0 }
+  claim @allow_upward or every hole in result { holes.never_rises(hole) }
 
   @by_name.map((_, entry) => entry.stored)
 }
@@ -156,7 +173,7 @@ fn tidied(table: Str, columns: [Text]) -> Text {
 }
 
 // Two stray quotes in one column, such as ditto marks, are valid CSV: all that's between them is
-// one cell. That cell then has a whole row's commas and at least its two lengths, which tells it
+// one cell. That cell then has a whole row's commas and at least two numbers, which tells it
 // from a note of several lines.
 fn check_quotes(cells: [Text], line: Int) {
   for cell in cells {
@@ -171,7 +188,7 @@ fn check_quotes(cells: [Text], line: Int) {
 
 const cell_ends = ascii_set(",\n")
 
-pub type Table = holes | rocks | samples
+pub type Table = holes | rocks | samples | surveys
 
 // Writes one table of a log as it's stored, in the form that a Draft reads.
 pub fn write(log: [raw.Hole], table: Table) -> Text {
@@ -180,6 +197,7 @@ pub fn write(log: [raw.Hole], table: Table) -> Text {
     :holes => csv.column_names<HoleRow>()
     :rocks => csv.column_names<RockRow>()
     :samples => csv.column_names<SampleRow>()
+    :surveys => csv.column_names<SurveyRow>()
   })
 
   for hole in log {
@@ -187,6 +205,7 @@ pub fn write(log: [raw.Hole], table: Table) -> Text {
       :holes => out.write_row(hole_cells(hole))
       :rocks => for rock in hole.rocks { out.write_row(rock_cells(hole, rock)) }
       :samples => for sample in hole.samples { out.write_row(sample_cells(hole, sample)) }
+      :surveys => for survey in hole.surveys { out.write_row(survey_cells(hole, survey)) }
     }
   }
 
@@ -211,6 +230,10 @@ pub fn sample_cells(hole: raw.Hole, sample: raw.Sample) -> List<Text> {
     limit,
     "{sample.round}",
   ]
+}
+
+pub fn survey_cells(hole: raw.Hole, survey: raw.Survey) -> List<Text> {
+  [names.show(hole.name), meters(survey.depth), Degrees.units(survey.dip).text()]
 }
 
 pub fn meters(millimeters: Int) -> Text { Meters.units(millimeters).text() }

@@ -1,4 +1,4 @@
-import ./examples { small_holes }
+import ./examples { small_holes, surveyed_holes }
 
 const holes_header = "hole,collar_m,dip_deg,length_m\n"
 const samples_header = "hole,from_m,to_m,cu_ppm,limit_ppm,round\n"
@@ -30,7 +30,6 @@ fn made_valid(hole: raw.Hole, at: Size) -> raw.Hole {
     name: copy "Ñ \"{at}\", b".bytes,
     dip: hole.dip % 9001,
     length: max(hole.length, 1),
-    surveys: [],  // They have no table yet.
   }
 
   for nth, edit rock in valid.rocks {
@@ -46,6 +45,11 @@ fn made_valid(hole: raw.Hole, at: Size) -> raw.Hole {
     sample.limit = max(sample.limit % 1_000_001, if sample.copper == -3 { 1 } else { 0 })
   }
 
+  for edit survey in valid.surveys {
+    survey.depth = survey.depth % (valid.length + 1)
+    survey.dip = survey.dip % 9001
+  }
+
   valid
 }
 
@@ -55,6 +59,7 @@ test "a valid log's tables read back as the same log" (generated: List<raw.Hole>
   draft.add_holes(write(log, :holes))
   draft.add_rocks(write(log, :rocks))
   draft.add_samples(write(log, :samples))
+  draft.add_surveys(write(log, :surveys))
   expect draft.finish() == log
 }
 
@@ -129,6 +134,29 @@ expect complaint_about_sample("A,0,1,0.45,,1") == "cu_ppm: must be a whole numbe
 expect complaint_about_sample("A,0,1.0005,5,,1")
   == "to_m: must be a number with at most 3 decimal places, on line 2"
 
+// The hole is 10 m long.
+fn complaint_about_surveys(rows: Str, allow_upward: Bool = false) -> Text {
+  var draft = draft_of("A,100,-60,10\n", allow_upward)
+  draft.add_surveys("hole,depth_m,dip_deg\n" + rows) catch e { return e.message }
+  "accepted"
+}
+
+expect complaint_about_surveys("A,10,-90\nA,0,0\nA,10,-0") == "accepted"
+expect complaint_about_surveys("A,5,90", allow_upward: true) == "accepted"
+expect complaint_about_surveys("A,10.001,-60") == "line 2: the survey is past the end of the hole"
+expect complaint_about_surveys("A,-0.001,-60") == "depth_m: must be 0 to 16777.215, on line 2"
+expect complaint_about_surveys("B,5,-60") == "line 2: the table of holes has no hole by that name"
+
+expect complaint_about_surveys("A,5,-60.001")
+  == "dip_deg: must be a number with at most 2 decimal places, on line 2"
+
+test "a survey's dip is judged like a hole's, even if a later row replaces it" {
+  dip = each("-600", "-90.01", "-90", "-0", "+0.00", "0.01", "90", "90.01", "600", "", "down")
+  allow_upward = each(false, true)
+  expect complaint_about_surveys("A,5,{dip}\nA,5,-60", allow_upward)
+    == complaint_about_holes("A,0,{dip},1", allow_upward)
+}
+
 test "a record that makes no sense is still written, and can't control the terminal" {
   rock = raw.Rock { from: 9, to: 2, name: concat(["a,\x1b", [0xff]]) }
   expect write([raw.Hole { ..small_holes()[0], rocks: [rock] }], :rocks)
@@ -161,12 +189,13 @@ fn sound_row(table: Table, hole: Str) -> List<Text> {
     :holes => [hole, "-5.5", "-60", "10"]
     :rocks => [hole, "0", "1.5", "skarn"]
     :samples => [hole, "0", "1.5", "-1", "", "1"]
+    :surveys => [hole, "1.5", "-60"]
   }
 }
 
 fn header_of(table: Table) -> List<Text> { csv.rows(write([], table), ',')[0] }
 
-// Reads one table. If it's of rocks or samples, its holes are those named.
+// Reads one table. Unless it's the table of holes, its holes are those named.
 fn log_from(table: Table, text: Str, names: [Text]) -> List<raw.Hole> {
   var draft =
     draft_of(if table is :holes { "" } else { names.map(name => "{name},0,0,10\n").join("") })
@@ -174,6 +203,7 @@ fn log_from(table: Table, text: Str, names: [Text]) -> List<raw.Hole> {
     :holes => draft.add_holes(text)
     :rocks => draft.add_rocks(text)
     :samples => draft.add_samples(text)
+    :surveys => draft.add_surveys(text)
   }
 
   draft.finish()
@@ -187,7 +217,7 @@ fn complaint_about(table: Table, text: Str, names: [Text]) -> Text {
 fn lines_of(rows: [List<Text>]) -> Text { rows.map(cells => cells.join(",")).join("\n") }
 
 test "whatever is typed in a column of notes, a table is read in full or refused" {
-  table = each(Table.holes, :rocks, :samples)
+  table = each(Table.all)
   names: List<Text> = ["A", "B", "C"]
   rows = [header_of(table)] + names.map(name => sound_row(table, name))
   column = each(0..=rows[0].size)
@@ -255,7 +285,7 @@ test "other columns change nothing, and a mistake is still given its line" (
 }
 
 test "of two columns that are used and have one name, neither is chosen" {
-  table = each(Table.holes, :rocks, :samples)
+  table = each(Table.all)
   (header, row) = (header_of(table), sound_row(table, "A"))
   at = each(0..header.size)
   again = each(header[at], " {header[at].upper_ascii()}")
@@ -303,7 +333,7 @@ test "every table writes a name as it is if it's printable, and escapes it if no
     parts.map(part => part.escaped).join("")
   }
 
-  log = [raw.Hole { ..small_holes()[0], name, rocks: [raw.Rock { from: 0, to: 1, name }] }]
+  log = [raw.Hole { ..surveyed_holes()[0], name, rocks: [raw.Rock { from: 0, to: 1, name }] }]
   for table in Table.all { expect csv.rows(write(log, table), ',')[1][0] == expected }
   expect csv.rows(write(log, :rocks), ',')[1][3] == expected
 }
@@ -345,7 +375,7 @@ test "empty rows change nothing, but count as lines" (
 }
 
 test "a row with anything in any cell is never passed over" {
-  table = each(Table.holes, :rocks, :samples)
+  table = each(Table.all)
   header = header_of(table) + ["notes"]
   for anything in [
     "x",
