@@ -25,7 +25,11 @@ pub fn summary(reading: Reading) -> Text {
     :read(holes) => {
       rocks = holes.sum(hole => hole.rocks.size).with_noun("rock interval", "rock intervals")
       samples = holes.sum(hole => hole.samples.size).with_noun("sample", "samples")
-      "{holes.size.with_noun("hole", "holes")}, {rocks} and {samples}"
+      start = "{holes.size.with_noun("hole", "holes")}, {rocks}"
+      match holes.sum(hole => hole.surveys.size) {
+        0 => "{start} and {samples}"
+        count => "{start}, {samples} and {count.with_noun("survey", "surveys")}"
+      }
     }
   }
 }
@@ -51,12 +55,20 @@ fn hole_differences(c_holes: [raw.Hole], stet_holes: [raw.Hole]) -> List<Text> {
         sample => tables.sample_cells(in_c, sample),
       )
     )
+    lines.append(
+      record_differences(
+        "{place}, survey",
+        in_c.surveys,
+        in_stet.surveys,
+        survey => tables.survey_cells(in_c, survey),
+      )
+    )
   }
 
   lines
 }
 
-fn head(hole: raw.Hole) -> raw.Hole { raw.Hole { ..hole, rocks: [], samples: [] } }
+fn head(hole: raw.Hole) -> raw.Hole { raw.Hole { ..hole, rocks: [], samples: [], surveys: [] } }
 
 fn record_differences<T: Equal>(
   kind: Str,

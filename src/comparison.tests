@@ -1,4 +1,4 @@
-import ./examples { small_holes }
+import ./examples { small_holes, surveyed_holes }
 
 expect differences(:read(small_holes()), :read(small_holes())) == []
 expect differences(:refused(:cut_short), :refused(:cut_short)) == []
@@ -38,5 +38,15 @@ test "names that differ only in bytes that can't be printed are listed different
   expect differences(:read(in_c), :read(in_stet))[1..] == [
     `hole 1: old reader: A\x01,-0.002,-90.00,197.121; new reader: A\x02,-0.002,-90.00,197.121`,
     `hole 1, rock 1: old reader: A\x01,0.001,0.512,\xC41; new reader: A\x01,0.001,0.512,\xD61`,
+  ]
+}
+
+test "each survey that differs is listed, and its hole isn't" {
+  var changed = surveyed_holes()
+  changed[0].surveys = [raw.Survey { depth: 0x030201, dip: -3 }]
+  expect differences(:read(changed), :read(surveyed_holes())) == [
+    "log: old reader: 2 holes, 1 rock interval, 1 sample and 1 survey; new reader: 2 holes, 1 rock interval, 1 sample and 2 surveys",
+    "hole 1, survey 1: old reader: A1,197.121,-0.03; new reader: A1,197.121,-0.02",
+    "hole 1, survey 2: old reader: nothing; new reader: A1,0.007,-90.00",
   ]
 }

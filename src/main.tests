@@ -482,3 +482,26 @@ test "pieces and grades follow holes that bend" with scenarios {
     }
   })
 }
+
+test "compare counts every survey" with scenarios {
+  with_bent_holes(() => {
+    expect run_command("compare log") == CommandResult {
+      stdout: "the readers agree on 4 holes, 1 rock interval, 6 samples and 6 surveys\n",
+    }
+  })
+}
+
+test "a log with a survey that makes no sense can be dumped and compared, but not cut"
+    with scenarios {
+  with_bent_holes(() => {
+    var stored = reader.read(saved_log())
+    stored[1].surveys[1].depth = 20_001
+    write_file("odd", Legacy.pack(stored))
+    expect run_command("dump odd --table surveys").stdout.contains("\nB,20.001,30.00\n")
+    expect run_command("compare odd").exit_code == 0
+    for command in ["pieces odd --height 15", "grades odd --height 15"] {
+      expect run_command(command)
+        == refusal(1, "odd: hole 2 (B), survey 2: the survey is past the end of the hole")
+    }
+  })
+}
