@@ -223,15 +223,25 @@ fn report_rows(command: Str) -> List<Text> {
   csv.rows(outcome.stdout, ',')[1..].map(cells => cells.join(","))
 }
 
+fn expect_to_match_model(drilled: [model.Drilled], request: model.Request) {
+  expect report_rows("pieces log {request.level_options()}")
+    == model.expected_pieces(drilled, request)
+  expect report_rows("grades log {request.options()}") == model.expected_rows(drilled, request)
+}
+
 test "pack, pieces and grades match a model that looks at each millimeter" (
   drilled: List<model.Drilled>,
   request: model.Request,
 ) with scenarios {
   (hole_rows, rock_rows, sample_rows) = model.input_tables(drilled)
-  with_tables(hole_rows, rock_rows, sample_rows, model.pack_options(drilled), () => {
-    expect report_rows("pieces log {request.level_options()}")
-      == model.expected_pieces(drilled, request)
-    expect report_rows("grades log {request.options()}") == model.expected_rows(drilled, request)
+  options = model.pack_options(drilled)
+  with_tables(hole_rows, rock_rows, sample_rows, options, () => {
+    expect_to_match_model(drilled.map(hole => model.Drilled { ..hole, surveys: [] }), request)
+
+    write_file("surveys", model.survey_table(drilled))
+    expect run_command("pack holes rocks samples --surveys surveys --out log {options}")
+      == CommandResult {}
+    expect_to_match_model(drilled, request)
   })
 }
 

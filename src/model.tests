@@ -7,12 +7,16 @@ pub type Small = Int where -7 <= it <= 7
 pub type Step = Int where 1 <= it <= 9
 pub type Round = Int where 1 <= it <= 3
 
-pub table Slant | degrees: Int {
-  vertical      | -90
-  steep         | -67
-  shallow       | -30
-  level         | 0
-  rising        | 45
+// Sines and elevations are in billionths.
+const billion = 1_000_000_000
+
+pub table Slant | degrees: Int | sine: Int {
+  vertical      | -90          | -1_000_000_000
+  steep         | -67          | -920_504_853
+  shallow       | -30          | -500_000_000
+  level         | 0            | 0
+  rising        | 45           | 707_106_781
+  overhead      | 90           | 1_000_000_000
 }
 
 pub table Assay | code: Int {
@@ -31,6 +35,7 @@ pub type RockKind = andesite | skarn
 // An interval runs between two millimeters of its hole, in either order, and includes both.
 pub data Span { one: Millimeter, other: Millimeter }
 pub data Test { span: Span, assay: Assay, round: Round }
+pub data Survey { depth: u8, slant: Slant }
 
 pub data Drilled {
   collar: Small,
@@ -38,6 +43,7 @@ pub data Drilled {
   last: Millimeter,
   rocks: List<(Span, RockKind)>,
   tests: List<Test>,
+  surveys: List<Survey>,
 }
 
 pub data Request { height: Step, datum: Small, by_hole: Bool, by_rock: Bool }
@@ -51,6 +57,9 @@ fn Drilled.covers(self, span: Span, depth: Int) -> Bool {
   (from, to) = @depths(span)
   from <= depth < to
 }
+
+// A survey may be at the very end of its hole.
+fn Drilled.depth_of(self, survey: Survey) -> Int { Int(survey.depth) % (@last + 2) }
 
 fn fixed(units: Int, places: Int) -> Text { (F64(units) / F64(10.pow(places))).to_fixed(places) }
 
@@ -76,8 +85,22 @@ pub fn input_tables(holes: [Drilled]) -> (Text, Text, Text) {
   (hole_rows, rock_rows, sample_rows)
 }
 
+pub fn survey_table(holes: [Drilled]) -> Text {
+  var rows = "hole,depth_m,dip_deg\n"
+  for at, hole in reverse holes {
+    for survey in hole.surveys {
+      rows.add("H{at},{fixed(hole.depth_of(survey), 3)},{survey.slant.degrees}\n")
+    }
+  }
+
+  rows
+}
+
 pub fn pack_options(holes: [Drilled]) -> Text {
-  if holes.any(hole => hole.slant is :rising) { "--allow-upward" } else { "" }
+  rises = holes.any(
+    hole => hole.slant.degrees > 0 or hole.surveys.any(survey => survey.slant.degrees > 0)
+  )
+  if rises { "--allow-upward" } else { "" }
 }
 
 pub fn Request.level_options(self) -> Text {
@@ -111,10 +134,28 @@ fn Drilled.rock_at(self, depth: Int) -> Text {
   if @rock_row_at(depth) is some(at) { @rocks[at].1.name } else { "" }
 }
 
+fn Drilled.slant_at(self, depth: Int) -> Slant {
+  var nearest = 0, slant = @slant
+  middle = F64(depth) + 0.5
+  for survey in @surveys {
+    at = @depth_of(survey)
+    closer_by = (middle - F64(nearest)).abs() - (middle - F64(at)).abs()
+    if closer_by > 0.0 or (closer_by == 0.0 and at <= nearest) {
+      (nearest, slant) = (at, survey.slant)
+    }
+  }
+
+  slant
+}
+
+fn Drilled.elevation_at(self, depth: Int) -> Int {
+  @collar * billion + List.filled_by(depth, above => @slant_at(above).sine).sum()
+}
+
 fn Drilled.floor_at(self, depth: Int, request: Request) -> Int {
-  elevation = F64(@collar) + (F64(depth) + 0.5) * F64(@slant.degrees).to_radians().sin()
+  twice_middle = @elevation_at(depth) + @elevation_at(depth + 1)
   var floor = request.datum + 100 * request.height
-  while F64(floor) > elevation { floor -= request.height }
+  while 2 * billion * floor > twice_middle { floor -= request.height }
   floor
 }
 
