@@ -97,7 +97,7 @@ spec fn nearest(surveys: [Survey], depth: Int) -> Int {
 }
 
 // The collar always counts as surveyed.
-spec fn is_surveyed(surveys: [Survey], depth: Int) -> Bool {
+pub spec fn is_surveyed(surveys: [Survey], depth: Int) -> Bool {
   depth == 0 or any survey in surveys { survey.depth == depth }
 }
 

@@ -11,11 +11,20 @@ import ./pieces
 import ./raw
 import ./reader
 import ./reports
+import ./stations
 import ./tables
 
 // Holes are only ever cut, for pieces or for grades, once the reader and the check have both passed
 // their log, with nothing changed in between. So a log that either one refuses yields no figure.
 claim before pieces.cut(hole, _) {
+  last reader.read(_) returned stored
+    and last holes.check_all(given) returned checked
+    and given == stored
+    and checked.has(hole)
+}
+
+// The same goes for tracing a hole.
+claim before stations.along(hole) {
   last reader.read(_) returned stored
     and last holes.check_all(given) returned checked
     and given == stored
@@ -53,6 +62,8 @@ type Command =
   | compare(log: cli.File)  // check that the old C reader and the new one find the same intervals
   | pieces(log: cli.File, Levels)  // list each hole's pieces, and the sample that counts in each
   | grades(log: cli.File, Grades)  // print each level's grade, and the coverage behind it
+  // print each hole's elevation at its surveys, and what it would be if straight
+  | trace(log: cli.File)
 
 data Pack {
   holes: cli.File,
@@ -209,6 +220,11 @@ fn print_grades(file: cli.File, options: Grades) {
   print_with(add => reports.write_grades(log, options.levels.pit(), grouping, add))
 }
 
+fn print_trace(file: cli.File) {
+  log = read_holes(file)
+  print_with(add => reports.write_trace(log, add))
+}
+
 fn run(command: Command) {
   match command {
     :pack(options) => pack(options)
@@ -216,6 +232,7 @@ fn run(command: Command) {
     :compare(log) => compare(log)
     :pieces(log, options) => print_pieces(log, options)
     :grades(log, options) => print_grades(log, options)
+    :trace(log) => print_trace(log)
   }
 }
 

@@ -227,6 +227,7 @@ fn expect_to_match_model(drilled: [model.Drilled], request: model.Request) {
   expect report_rows("pieces log {request.level_options()}")
     == model.expected_pieces(drilled, request)
   expect report_rows("grades log {request.options()}") == model.expected_rows(drilled, request)
+  expect report_rows("trace log") == model.expected_trace(drilled)
 }
 
 test "pack, pieces and grades match a model that looks at each millimeter" (
@@ -255,6 +256,7 @@ test "a name that looks like a formula can't run in a spreadsheet" with scenario
     () => {
       expect run_command("pieces log --height 1").stdout.contains("'=A1")
       expect run_command("grades log --height 1 --by-hole").stdout.contains("'=A1")
+      expect run_command("trace log").stdout.contains("'=A1")
     },
   )
 }
@@ -509,9 +511,41 @@ test "a log with a survey that makes no sense can be dumped and compared, but no
     write_file("odd", Legacy.pack(stored))
     expect run_command("dump odd --table surveys").stdout.contains("\nB,20.001,30.00\n")
     expect run_command("compare odd").exit_code == 0
-    for command in ["pieces odd --height 15", "grades odd --height 15"] {
+    for command in ["pieces odd --height 15", "grades odd --height 15", "trace odd"] {
       expect run_command(command)
         == refusal(1, "odd: hole 2 (B), survey 2: the survey is past the end of the hole")
     }
+  })
+}
+
+test "trace gives each hole's elevation at its collar, its surveys and its end" with scenarios {
+  with_bent_holes(() => {
+    expect run_command("trace log") == CommandResult {
+      stdout: """
+        hole,depth_m,elevation_m,if_straight_m
+        A,0.000,1205.000,1205.000
+        A,20.000,1185.000,1185.000
+        A,40.000,1170.000,1165.000
+        A,60.000,1160.000,1145.000
+        B,0.000,1202.000,1202.000
+        B,20.000,1202.000,1187.858
+        C,0.000,1190.000,1190.000
+        C,1.001,1189.250,1189.500
+        C,2.001,1188.250,1189.000
+        D,0.000,1195.000,1195.000
+        D,4.001,1193.000,1193.000
+
+        """,
+    }
+  })
+}
+
+test "trace refuses a log that's damaged or missing" with scenarios {
+  with_bent_holes(() => {
+    var log = saved_log()
+    log[log.size - 5] ^= 1
+    write_file("log", log)
+    expect run_command("trace log") == refusal(1, "log: the log is damaged: its checksum is wrong")
+    expect run_command("trace gone") == refusal(2, "gone: no such file or folder")
   })
 }

@@ -1,6 +1,6 @@
-// A slow model of `pieces` and `grades`, written from the README. It looks at one millimeter at a
-// time, and shares no code with the program. Its holes are tiny, so that their intervals often
-// collide.
+// A slow model of `pieces`, `grades` and `trace`, written from the README. It looks at one
+// millimeter at a time, and shares no code with the program. Its holes are tiny, so that their
+// intervals and surveys often collide.
 
 pub type Millimeter = Int where 0 <= it < 24
 pub type Small = Int where -7 <= it <= 7
@@ -223,6 +223,28 @@ pub fn expected_pieces(holes: [Drilled], request: Request) -> List<Text> {
       place = "H{at},{fixed(from, 3)},{fixed(to, 3)},{fixed(hole.floor_at(from, request), 3)}"
       rows.push("{place},{hole.rock_at(from)},{hole.sample_cells(from)}")
       from = to
+    }
+  }
+
+  rows
+}
+
+fn nearest_millimeter(elevation: Int) -> Text {
+  below = elevation.floor_div(billion)
+  fixed(if 2 * elevation.floor_mod(billion) < billion { below } else { below + 1 }, 3)
+}
+
+// Returns the rows of `trace`, without its header.
+pub fn expected_trace(holes: [Drilled]) -> List<Text> {
+  var rows = List<Text>()
+  for at, hole in holes {
+    straight = Drilled { ..hole, surveys: [] }
+    for depth in 0..=hole.last + 1 {
+      is_surveyed = hole.surveys.any(survey => hole.depth_of(survey) == depth)
+      if 0 < depth <= hole.last and not is_surveyed { continue }
+      elevation = nearest_millimeter(hole.elevation_at(depth))
+      if_straight = nearest_millimeter(straight.elevation_at(depth))
+      rows.push("H{at},{fixed(depth, 3)},{elevation},{if_straight}")
     }
   }
 

@@ -4,10 +4,11 @@ import ./grades { Grouping }
 import ./holes { Copper, Hole }
 import ./levels { Pit }
 import ./pieces
+import ./stations
 import ./tables { meters }
 import ./tallies { Tally }
 
-// Both reports pass each row to `add` as it's made, since small steps can make them very long.
+// Each report passes a row to `add` as it's made, since small steps can make them very long.
 pub fn write_pieces<E>(log: [Hole], pit: Pit, add: fn([u8]) fails E) {
   var out = csv.Writer.for_people(',', line_ending: :lf)
   write_row(edit out, add, [
@@ -28,6 +29,21 @@ pub fn write_pieces<E>(log: [Hole], pit: Pit, add: fn([u8]) fails E) {
           if piece.sample is some(at) { "{hole.samples[at].round}" } else { "" },
         ] + copper_cells(piece.copper),
       )
+    }
+  }
+}
+
+pub fn write_trace<E>(log: [Hole], add: fn([u8]) fails E) {
+  var out = csv.Writer.for_people(',', line_ending: :lf)
+  write_row(edit out, add, ["hole", "depth_m", "elevation_m", "if_straight_m"])
+  for hole in log {
+    for station in stations.along(hole) {
+      write_row(edit out, add, [
+        hole.name,
+        meters(station.depth),
+        meters(station.elevation),
+        meters(station.if_straight),
+      ])
     }
   }
 }
