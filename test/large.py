@@ -29,7 +29,7 @@ def report(*arguments):
     return csv.DictReader(io.StringIO(run(*arguments)))
 
 
-def check(holes, rocks, samples, height):
+def check(holes, rocks, samples, height, surveys=(), *options):
     """Packs the rows, checks that no core goes missing, and returns the grades."""
     tables = {
         "holes": ["hole,collar_m,dip_deg,length_m"]
@@ -38,14 +38,23 @@ def check(holes, rocks, samples, height):
         + [f"{name},{meters(top)},{meters(end)},{rock}" for name, top, end, rock in rocks],
         "samples": ["hole,from_m,to_m,cu_ppm,limit_ppm,round"]
         + [f"{name},{meters(top)},{meters(end)},{ppm},10,{nth}" for name, top, end, ppm, nth in samples],
+        "surveys": ["hole,depth_m,dip_deg"]
+        + [f"{name},{meters(depth)},{dip:.2f}" for name, depth, dip in surveys],
     }
     for name, lines in tables.items():
         with open(name, "w") as file:
             file.write("\n".join(lines) + "\n")
 
-    run("pack", "holes", "rocks", "samples", "--out", "log")
+    if surveys:
+        options += ("--surveys", "surveys")
+    run("pack", "holes", "rocks", "samples", "--out", "log", *options)
     assert f"{len(samples):,} samples" in run("compare", "log")
     assert run("dump", "log").splitlines() == tables["samples"]
+    assert run("dump", "log", "--table", "surveys").splitlines() == tables["surveys"]
+
+    depths = {(name, depth) for name, _, _, length in holes for depth in (0, length)}
+    depths.update((name, depth) for name, depth, _ in surveys)
+    assert sorted((row["hole"], millimeters(row["depth_m"])) for row in report("trace", "log")) == sorted(depths)
 
     reached = {}
     for piece in report("pieces", "log", "--height", height):
@@ -72,7 +81,16 @@ def whole_mine():
             if rng.random() < 0.1:
                 samples.append((name, top, min(top + 3333, length), 5000, 2))
 
-    assert {row["cu_pct"] for row in check(holes, rocks, samples, "15")} <= {"0.5000", ""}
+    straight = check(holes, rocks, samples, "15")
+    assert {row["cu_pct"] for row in straight} <= {"0.5000", ""}
+
+    # A survey every 30 m changes nothing if it repeats the hole's dip, and only levels if it doesn't.
+    surveys = [(name, depth, dip) for name, _, dip, length in holes for depth in range(0, length, 30_000)]
+    assert check(holes, rocks, samples, "15", surveys) == straight
+    bent = check(holes, rocks, samples, "15", [(name, depth, dip + depth // 30_000) for name, depth, dip in surveys])
+    assert bent != straight and {row["cu_pct"] for row in bent} <= {"0.5000", ""}
+    for column in ["measured_m", "lost_m", "untested_m"]:
+        assert sum(millimeters(row[column]) for row in bent) == sum(millimeters(row[column]) for row in straight)
 
 
 def worst_hole():
@@ -80,6 +98,16 @@ def worst_hole():
     samples = [("X", 40 * at, LONGEST_HOLE - 40 * at, 1_000_000, at // 4) for at in range(200_000)]
     grades = check([("X", -2**31, -89.99, LONGEST_HOLE)], [], samples, "0.1")
     assert {(row["cu_pct"], row["coverage_pct"]) for row in grades} == {("100.0000", "100.0")}
+
+
+def worst_path():
+    """The longest hole, which turns at each of 200,000 surveys, and has as many samples."""
+    surveys = [("X", 16_000_000, 0)]
+    surveys += [("X", 80 * at, 90 if at % 2 else -90) for at in reversed(range(200_000))]
+    samples = [("X", 80 * at, 80 * at + 80, 5000, 1) for at in range(200_000)]
+    for collar, levels in [(1000, 1), (0, 2)]:  # It stays in one level, or crosses a floor at every turn.
+        grades = check([("X", collar, -90, LONGEST_HOLE)], [], samples, "15", surveys, "--allow-upward")
+        assert [row["cu_pct"] for row in grades] == ["0.5000"] * levels
 
 
 def whole_sheet():
@@ -93,4 +121,5 @@ def whole_sheet():
 
 whole_mine()
 worst_hole()
+worst_path()
 whole_sheet()

@@ -22,6 +22,9 @@ example=$(dirname "$0")/../example
 expect_exit 0 "$PROGRAM" pack "$example/holes.csv" "$example/rocks.csv" "$example/samples.csv" --out log
 test "$(head -c 4 log)" = DCL1
 
+# These are the checksum and the size of the log that was packed before there were surveys.
+test "$(cksum < log)" = "152683076 221"
+
 expect_exit 0 "$PROGRAM" grades log --height 15
 expect_text out '1185.000,0.4393,93.3,'
 
