@@ -25,9 +25,23 @@ pub fn legs(hole: Hole) -> List<Leg> {
   claim reach(result, hole.length)
   claim every leg in result { is_on_path(leg, hole) }
 
+  // Each surveyed depth has one leg, which reaches it.
+  claim lists_surveyed_depths(result.map(leg => Int(leg.surveyed_at)), hole)
+  claim every leg in result { leg.from <= leg.surveyed_at <= leg.to }
+
   surveys = counted_surveys(hole)
   var path = List<Leg>(), from: Depth = 0, start = Int(hole.collar) * billion
   for at, survey in surveys {
+    invariant path.size == at and from == border(surveys, at, hole.length)
+    invariant start == elevation_at(hole, from)
+    invariant every done, leg in path {
+      leg.from == border(surveys, done, hole.length)
+        and leg.to == border(surveys, done + 1, hole.length)
+        and leg.surveyed_at == surveys[done].depth
+    }
+
+    invariant every leg in path { is_on_path(leg, hole) }
+
     // A millimeter whose middle is just halfway goes to the shallower survey.
     to = if surveys.get(at + 1) is some(next) {
       (survey.depth + next.depth).ceil_div(2)
@@ -36,6 +50,11 @@ pub fn legs(hole: Hole) -> List<Leg> {
     }
 
     leg = Leg { from, to, surveyed_at: survey.depth, start, rise: rise_of(survey.dip) }
+    prove every depth in from..to { dip_at(hole, depth) == survey.dip } by {
+      nearest_is_own(hole, surveys, at, depth)
+    }
+
+    proof one_dip_is_straight(hole, survey.dip, from, to)
     path.push(leg)
     from = to
     start = leg.elevation(to)
@@ -46,9 +65,22 @@ pub fn legs(hole: Hole) -> List<Leg> {
 
 // Returns the one survey that counts at each depth that has any, from the collar down.
 fn counted_surveys(hole: Hole) -> List<Survey> {
+  claim lists_surveyed_depths(result.map(survey => Int(survey.depth)), hole)
+  claim every survey in result {
+    survey.dip == (surveyed_dip(hole.surveys, survey.depth) else hole.dip)
+  }
+
   var dips = Map<Depth, Dip>()
   dips[0] = hole.dip
-  for survey in hole.surveys { dips[survey.depth] = survey.dip }
+  for at, survey in hole.surveys {
+    invariant every depth: Depth { dips.has(depth) == is_surveyed(hole.surveys[..at], depth) }
+    invariant every depth, dip in dips {
+      dip == (surveyed_dip(hole.surveys[..at], depth) else hole.dip)
+    }
+
+    dips[survey.depth] = survey.dip
+  }
+
   dips.keys().sorted().map(depth => Survey { depth, dip: dips[depth] })
 }
 
@@ -101,8 +133,45 @@ pub spec fn is_surveyed(surveys: [Survey], depth: Int) -> Bool {
   depth == 0 or any survey in surveys { survey.depth == depth }
 }
 
+// `depths` has each surveyed depth once, from the collar down.
+pub spec fn lists_surveyed_depths(depths: [Int], hole: Hole) -> Bool {
+  depths.size > 0
+    and depths[0] == 0
+    and (every at in 0..depths.size {
+      every earlier in 0..at { depths[earlier] < depths[at] }
+    })
+    and (every depth in depths { is_surveyed(hole.surveys, depth) })
+    and every survey in hole.surveys { depths.has(survey.depth) }
+}
+
 // Of two that are equally near, the shallower counts as nearer.
 spec fn is_nearer(one: Int, other: Int, depth: Int) -> Bool {
   (to_one, to_other) = ((2 * depth + 1 - 2 * one).abs(), (2 * depth + 1 - 2 * other).abs())
   to_one < to_other or (to_one == to_other and one < other)
+}
+
+// Where the leg at `at` starts, or after the last leg, where the hole ends.
+spec fn border(surveys: [Survey], at: Int, length: Int) -> Int {
+  if at <= 0 { return 0 }
+  if at >= surveys.size { return length }
+  (surveys[at - 1].depth + surveys[at].depth + 1) / 2
+}
+
+// No other survey is nearer to a millimeter of a survey's own leg.
+proof fn nearest_is_own(hole: Hole, surveys: [Survey], at: Int, depth: Int) {
+  require lists_surveyed_depths(surveys.map(survey => Int(survey.depth)), hole)
+  require 0 <= at < surveys.size
+  require border(surveys, at, hole.length) <= depth < border(surveys, at + 1, hole.length)
+  claim nearest(hole.surveys, depth) == surveys[at].depth
+}
+
+// Millimeters that share a dip can be added at once.
+proof fn one_dip_is_straight(hole: Hole, dip: Dip, from: Int, to: Int) {
+  require 0 <= from <= to, every depth in from..to { dip_at(hole, depth) == dip }
+  decreases to
+  claim every depth in from..=to {
+    elevation_at(hole, depth) == elevation_at(hole, from) + (depth - from) * rise_of(dip)
+  }
+
+  if to > from { one_dip_is_straight(hole, dip, from, to - 1) }
 }
