@@ -113,6 +113,10 @@ spec fn dip_at(hole: Hole, depth: Int) -> Dip {
 
 // The dip of the last survey at just this depth.
 spec fn surveyed_dip(surveys: [Survey], depth: Int) -> Dip? {
+  claim if result is some(dip) {
+    any survey in surveys { survey.dip == dip }
+  }
+
   last = surveys.last() else return none
   if last.depth == depth { last.dip } else { surveyed_dip(surveys[..surveys.size - 1], depth) }
 }
@@ -148,6 +152,29 @@ pub spec fn lists_surveyed_depths(depths: [Int], hole: Hole) -> Bool {
 spec fn is_nearer(one: Int, other: Int, depth: Int) -> Bool {
   (to_one, to_other) = ((2 * depth + 1 - 2 * one).abs(), (2 * depth + 1 - 2 * other).abs())
   to_one < to_other or (to_one == to_other and one < other)
+}
+
+// `surveyed` is `straight`, with surveys that all repeat its own dip.
+pub spec fn only_repeats_dip(surveyed: Hole, straight: Hole) -> Bool {
+  differ_only_in_surveys(surveyed, straight)
+    and straight.surveys == []
+    and every survey in surveyed.surveys { survey.dip == straight.dip }
+}
+
+pub spec fn differ_only_in_surveys(one: Hole, other: Hole) -> Bool {
+  one.collar == other.collar
+    and one.dip == other.dip
+    and one.length == other.length
+    and one.rocks == other.rocks
+    and one.samples == other.samples
+}
+
+// A hole with no surveys, or only ones that repeat its dip, is exactly a straight line.
+pub proof fn no_rounding_gathers(hole: Hole, depth: Int) {
+  require depth >= 0, every survey in hole.surveys { survey.dip == hole.dip }
+  claim elevation_at(hole, depth) == billion * hole.collar + depth * rise_of(hole.dip)
+
+  one_dip_is_straight(hole, hole.dip, 0, depth)
 }
 
 // Where the leg at `at` starts, or after the last leg, where the hole ends.

@@ -1,4 +1,5 @@
 // Adds up the pieces of every hole by the level that they lie in.
+import ./courses
 import ./holes { Copper, Depth, Hole }
 import ./levels { Pit }
 import ./pieces { Piece }
@@ -193,5 +194,64 @@ proof fn piece_adds_its_millimeters(
   if end > piece.from {
     piece_adds_its_millimeters(piece, end - 1, hole, hole_at, pit, grouping)
     pieces.the_rules_leave_no_choice(piece, hole, pit, end - 1)
+  }
+}
+
+// Surveys that all repeat their holes' own dips change no figure of any group.
+pub proof fn repeated_dips_change_no_grade(
+  surveyed: [Hole],
+  straight: [Hole],
+  pit: Pit,
+  grouping: Grouping,
+  cell: Cell,
+) {
+  require surveyed.size == straight.size
+  require every at, hole in surveyed { courses.only_repeats_dip(hole, straight[at]) }
+  claim if by_level(surveyed, pit, grouping) returns one
+      and by_level(straight, pit, grouping) returns other {
+    total(one, cell) == total(other, cell)
+  }
+
+  logs_add_the_same(surveyed, straight, straight.size, pit, grouping, cell)
+}
+
+proof fn logs_add_the_same(
+  surveyed: [Hole],
+  straight: [Hole],
+  count: Int,
+  pit: Pit,
+  grouping: Grouping,
+  cell: Cell,
+) {
+  require 0 <= count <= surveyed.size == straight.size
+  require every at, hole in surveyed { courses.only_repeats_dip(hole, straight[at]) }
+  decreases count
+  claim from_holes(surveyed, count, pit, grouping, cell)
+    == from_holes(straight, count, pit, grouping, cell)
+
+  if count > 0 {
+    at = count - 1
+    logs_add_the_same(surveyed, straight, at, pit, grouping, cell)
+    holes_add_the_same(surveyed[at], straight[at], at, straight[at].length, pit, grouping, cell)
+  }
+}
+
+proof fn holes_add_the_same(
+  surveyed: Hole,
+  straight: Hole,
+  hole_at: Int,
+  end: Int,
+  pit: Pit,
+  grouping: Grouping,
+  cell: Cell,
+) {
+  require courses.only_repeats_dip(surveyed, straight), end >= 0
+  decreases end
+  claim from_hole(surveyed, hole_at, end, pit, grouping, cell)
+    == from_hole(straight, hole_at, end, pit, grouping, cell)
+
+  if end > 0 {
+    holes_add_the_same(surveyed, straight, hole_at, end - 1, pit, grouping, cell)
+    levels.repeated_dips_move_nothing(surveyed, straight, end - 1, pit)
   }
 }

@@ -64,3 +64,15 @@ pub fn crossing_from(leg: Leg, from: Depth, pit: Pit) -> Crossing {
 
   Crossing { floor, to: min(leaves_at, leg.to) }
 }
+
+// Surveys that all repeat a hole's own dip move no millimeter to another level.
+pub proof fn repeated_dips_move_nothing(surveyed: Hole, straight: Hole, depth: Int, pit: Pit) {
+  require courses.only_repeats_dip(surveyed, straight), depth >= 0
+  claim floor_at(surveyed, depth, pit) == floor_at(straight, depth, pit)
+
+  courses.no_rounding_gathers(surveyed, depth)
+  courses.no_rounding_gathers(surveyed, depth + 1)
+  courses.no_rounding_gathers(straight, depth)
+  courses.no_rounding_gathers(straight, depth + 1)
+  only_one_level(straight, depth, pit, floor_at(surveyed, depth, pit))
+}

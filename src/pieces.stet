@@ -12,6 +12,7 @@ pub fn cut(hole: Hole, pit: Pit) -> List<Piece> {
   // The pieces add up exactly to the hole, with no gap and no overlap.
   claim result.sum(piece => piece.to - piece.from) == hole.length
   claim reach(result, hole.length)
+  claim every piece in result { piece.to <= hole.length }
 
   claim every piece in result { is_right(piece, hole, pit) }
 
@@ -201,4 +202,87 @@ pub proof fn no_result_is_erased(samples: [Sample], depth: Int, chosen: Size?) {
   claim if samples.any(sample => covers(sample, depth) and has_result(sample)) {
     chosen is some(at) and has_result(samples[at])
   }
+}
+
+// Whatever a hole's surveys are, each millimeter has the same rock, sample and copper.
+pub proof fn surveys_change_only_levels(
+  piece: Piece,
+  twin: Piece,
+  one: Hole,
+  other: Hole,
+  pit: Pit,
+  depth: Int,
+) {
+  require courses.differ_only_in_surveys(one, other)
+  require is_right(piece, one, pit), piece.from <= depth < piece.to
+  require is_right(twin, other, pit), twin.from <= depth < twin.to
+  claim piece.rock == twin.rock and piece.sample == twin.sample and piece.copper == twin.copper
+
+  the_rules_leave_no_choice(piece, one, pit, depth)
+  the_rules_leave_no_choice(twin, other, pit, depth)
+}
+
+// Surveys that all repeat a hole's own dip change no piece.
+pub proof fn repeated_dips_change_no_piece(surveyed: Hole, straight: Hole, pit: Pit) {
+  require courses.only_repeats_dip(surveyed, straight)
+  claim if cut(surveyed, pit) returns one and cut(straight, pit) returns other { one == other }
+
+  if cut(surveyed, pit) returns one and cut(straight, pit) returns other {
+    cuts_agree(one, other, surveyed, straight, pit, min(one.size, other.size))
+  }
+}
+
+// The first `count` pieces are the same: if one ended sooner, the next would be just like it.
+proof fn cuts_agree(
+  one: [Piece],
+  other: [Piece],
+  surveyed: Hole,
+  straight: Hole,
+  pit: Pit,
+  count: Int,
+) {
+  require courses.only_repeats_dip(surveyed, straight), 0 <= count <= min(one.size, other.size)
+  require reach(one, straight.length), has_no_idle_cut(one)
+  require reach(other, straight.length), has_no_idle_cut(other)
+  require every piece in one {
+    piece.to <= straight.length and is_right(piece, surveyed, pit)
+  }
+
+  require every piece in other {
+    piece.to <= straight.length and is_right(piece, straight, pit)
+  }
+
+  decreases count
+  claim every at in 0..count { one[at] == other[at] }
+
+  if count == 0 { return }
+  at = count - 1
+  cuts_agree(one, other, surveyed, straight, pit, at)
+  pieces_agree(one[at], other[at], surveyed, straight, pit, one[at].from)
+  if one[at].to < other[at].to {
+    pieces_agree(one[at + 1], other[at], surveyed, straight, pit, one[at].to)
+  } else if other[at].to < one[at].to {
+    pieces_agree(one[at], other[at + 1], surveyed, straight, pit, other[at].to)
+  }
+}
+
+proof fn pieces_agree(
+  one: Piece,
+  other: Piece,
+  surveyed: Hole,
+  straight: Hole,
+  pit: Pit,
+  depth: Int,
+) {
+  require courses.only_repeats_dip(surveyed, straight)
+  require is_right(one, surveyed, pit), one.from <= depth < one.to
+  require is_right(other, straight, pit), other.from <= depth < other.to
+  claim one.floor == other.floor
+    and one.rock == other.rock
+    and one.sample == other.sample
+    and one.copper == other.copper
+
+  the_rules_leave_no_choice(one, surveyed, pit, depth)
+  the_rules_leave_no_choice(other, straight, pit, depth)
+  levels.repeated_dips_move_nothing(surveyed, straight, depth, pit)
 }
