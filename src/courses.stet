@@ -40,8 +40,6 @@ pub fn legs(hole: Hole) -> List<Leg> {
         and leg.surveyed_at == surveys[done].depth
     }
 
-    invariant every leg in path { is_on_path(leg, hole) }
-
     // A millimeter whose middle is just halfway goes to the shallower survey.
     to = if surveys.get(at + 1) is some(next) {
       (survey.depth + next.depth).ceil_div(2)

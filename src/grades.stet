@@ -25,6 +25,7 @@ pub fn by_level(log: [Hole], pit: Pit, grouping: Grouping) -> Map<Group, Tally> 
 
   var totals = Map<Group, Tally>()
   for at, hole in log {
+    // The totals are those of the holes so far.
     invariant every cell: Cell {
       total(totals, cell) == from_holes(log, at, pit, grouping, cell)
     }

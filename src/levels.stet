@@ -70,6 +70,7 @@ pub proof fn repeated_dips_move_nothing(surveyed: Hole, straight: Hole, depth: I
   require courses.only_repeats_dip(surveyed, straight), depth >= 0
   claim floor_at(surveyed, depth, pit) == floor_at(straight, depth, pit)
 
+  // In both holes, both ends of the millimeter are on the same straight line.
   courses.no_rounding_gathers(surveyed, depth)
   courses.no_rounding_gathers(surveyed, depth + 1)
   courses.no_rounding_gathers(straight, depth)

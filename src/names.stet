@@ -26,7 +26,6 @@ pub fn show(name: [u8]) -> Text {
     } else {
       spec before = shown.bytes
       shown.add("\\x{hex_digit(byte / 16)}{hex_digit(byte % 16)}")
-      prove shown.size == before.size + 4
       prove shown.bytes[..shown.size - 4] == before
       prove unescaped(shown.bytes) == unescaped(before) + [byte]
     }

@@ -180,8 +180,6 @@ pub proof fn the_rules_leave_no_choice(piece: Piece, hole: Hole, pit: Pit, depth
   claim piece.rock == counted_rock(hole.rocks, depth)
   claim piece.sample == counted_sample(hole.samples, depth)
   claim piece.copper == counted_copper(hole.samples, depth)
-
-  levels.only_one_level(hole, depth, pit, piece.floor)
 }
 
 // Adding a retest to the log changes nothing outside the depths that it covers.
