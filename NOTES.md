@@ -27,11 +27,10 @@ None.
   limit of 10,000 ppm turns a measured 20 ppm into 5,000.
 - `compare` looks at the records as they're stored, before any code or overlap is interpreted.
 - A run has one step height for the whole pit.
-- Each millimeter of core has the dip of the survey that's nearest its middle, or of the shallower of
-  two. The hole's own dip is a survey at depth 0, and at one depth the later row counts.
 - A survey that's replaced is still checked, kept in the log, dumped and counted by `compare`. A
   hole's own dip is still checked when a survey replaces it, and `if_straight_m` still uses it.
-- A log with surveys begins with DCL2, so an older program says that it isn't a drilling log.
+- `trace` has a row for a survey whose dip reaches no core, as when it's at the end of its hole and
+  1 mm below another.
 - The codes and the layout of a log are those that legacy/dcl.h defines.
 - A dip above 90 is refused with or without `--allow-upward`.
 - A level includes its floor, so a horizontal hole that runs along a floor is in the level above it.

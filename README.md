@@ -21,11 +21,12 @@ The last of those prints:
 
 | Command | What it does |
 |-|-|
-| `pack` | Checks three CSV tables, and has the C module pack them into a log. |
+| `pack` | Checks three CSV tables, and a fourth with `--surveys FILE`, and has the C module pack them into a log. |
 | `compare` | Runs the old C reader and the new one on a log, and lists each raw record that differs. |
-| `dump` | Prints a log's `holes`, `rocks` or `samples` as they're stored, in the form that `pack` takes. |
+| `dump` | Prints a log's `holes`, `rocks`, `samples` or `surveys` as they're stored, in the form that `pack` takes. |
 | `pieces` | Cuts each hole wherever the level, rock or sample changes, and shows which sample counts. |
 | `grades` | Prints a row for each level. `--by-hole` and `--by-rock` split the rows further. |
+| `trace` | Prints each hole's elevation at its collar, its surveys and its end, beside what it would be with no surveys. |
 
 `--height` is the height of the pit's steps, and `--datum` is the elevation of any one level's floor
 (0 by default). Both are in meters. A level is named by its floor.
@@ -39,15 +40,17 @@ output couldn't be written, and 4 if the C module and the new reader disagree.
 | holes | `hole`, `collar_m` (the elevation where it starts), `dip_deg` (**-90 is straight down**), `length_m` |
 | rocks | `hole`, `from_m`, `to_m`, `rock` |
 | samples | `hole`, `from_m`, `to_m`, `cu_ppm`, `limit_ppm` (the detection limit), `round` (higher for a retest) |
+| surveys (optional) | `hole`, `depth_m` (from 0 to the hole's length), `dip_deg` |
 
 After the header, a row whose cells are all empty, or only spaces and tabs, is passed over, however
 many cells it has. Its line still counts in messages. A row with anything in any cell is read or
 refused, even if that's in a column that `pack` doesn't use.
 
 Many mines write down as positive, and a table can't say which it means. So `pack` refuses any dip
-above 0, unless you give it `--allow-upward`. With that option the sign is taken on trust: a positive
-dip is a hole that's drilled upward, and a table that writes down as positive puts its grades in the
-wrong levels. The other commands need no option to read a log with upward holes.
+above 0, of a hole or a survey, unless you give it `--allow-upward`. With that option the sign is
+taken on trust: a positive dip is a hole that's drilled upward, and a table that writes down as
+positive puts its grades in the wrong levels. The other commands need no option to read a log with
+upward holes.
 
 Depths are measured along the hole, to the millimeter. `cu_ppm` is a whole number, or a code:
 
@@ -69,6 +72,22 @@ hex digits. So Ä1 in Latin-1 becomes `\xC41`. Every other name prints as it is,
 sound name that's really spelled `\xC41` looks the same. `pack` takes such text as it stands, and
 guesses no encoding.
 
+## Holes that bend
+A hole's own dip counts as a survey at depth 0, unless the surveys give one there. They may come in
+any order, and of those at one depth, the later row counts. Each millimeter of core has the dip of the
+survey that's nearest its middle, or of the shallower one if two are equally near. So a dip changes
+halfway between surveys, and the last one holds to the end.
+
+**The path is straight between those changes, and a hole's compass direction isn't used.** Only the
+sines of the dips are rounded, to nine places.
+
+`pieces` and `grades` follow that path. A change of dip alone starts no new piece, and a level that a
+hole leaves and comes back to still has one row. Use `trace` to spot a mistyped survey. It rounds to
+the nearest millimeter, and a half goes to the higher elevation.
+
+A log with no surveys is packed just as it always was. A program from before surveys refuses a log
+that has any, and says that it isn't a drilling log.
+
 ## What's proved
 **Reading a log**
 - The new reader accepts a log exactly if it follows the layout, checksum included, and then gives
@@ -77,23 +96,31 @@ guesses no encoding.
   of damage a refusal names.
 - A log that was read is then checked, and passes exactly if all of its records make sense. Names
   are printable and not blank, and no two holes share one. Each hole and interval has a length, and
-  each interval is within its hole. Dips, codes and copper are in range, and each -3 has a limit.
-- The check carries every hole, rock and sample over unchanged and in order, and takes no negative
-  code for a measurement. A detection limit is kept only for the code -3.
-- No piece or grade is worked out from a log that the reader or the check refused.
+  each interval and survey is within its hole. Dips, codes and copper are in range, and each -3 has a
+  limit.
+- The check carries every hole, rock, sample and survey over unchanged and in order, and takes no
+  negative code for a measurement. A detection limit is kept only for the code -3.
+- No piece, grade or trace is worked out from a log that the reader or the check refused.
 - Given the two readers' answers, the comparison finds no difference exactly when they're the same.
   That `compare` runs both readers, what it lists and its exit code are only tested.
 - Two different names that aren't UTF-8, or that have control characters, are never turned into the
   same text, and that text is printable ASCII. Every other name is left as it is. Just how the bytes
   are spelled, and that `dump` and `compare` print that text, are only tested.
 
-**Pieces and grades**
+**Pieces, grades and traces**
 - A hole's pieces run from its collar to its end with no gap or overlap, and add up exactly to its
   length in millimeters. The lengths behind all the grades add up exactly to all that was drilled.
 - At every millimeter, the sample and the rock that count are the ones that the rules above choose.
   So a retest changes nothing outside its own depths, and lost or untested core erases no result.
-- Every millimeter of a piece has its middle in the piece's level, and in no other, given the sine
-  of the hole's dip to nine places. That sine is only tested.
+- Every millimeter of a piece has its middle in the piece's level, and in no other. Its dip is the
+  one that the rules above choose, and it begins just where the one before it ended. That's given the
+  sine of each dip to nine places, which is only tested.
+- A piece ends only where the level, the rock or the sample changes.
+- Whatever a hole's surveys are, each millimeter keeps its rock and its sample.
+- Surveys that all repeat a hole's own dip change no piece, and none of the totals behind a grade.
+  Such a hole, or one with no surveys, is on exactly one straight line.
+- A trace has one row for each different depth among a hole's collar, its surveys and its end, from
+  shallow to deep. Both of its elevations are the right ones, rounded as above, given the same sines.
 - Each row's measured, below-limit, lost and untested lengths, and its length-weighted copper, are
   the sums over just the millimeters of its level, and of its hole and rock if those are asked for.
   Every millimeter has a row, and no row is without core.
@@ -107,8 +134,8 @@ apart from the reader, that nothing panics is only tested.
 **Packing**
 - `pack` saves only a log whose records all make sense, and the program writes no other file. That
   the log has every row of your tables, and that it never replaces one of them, is only tested.
-- No log is saved with a dip above 0, unless `--allow-upward` was given. That other dips are
-  accepted, and what the refusal says, are only tested.
+- No log is saved with a dip above 0, of a hole or of any survey, unless `--allow-upward` was given.
+  That other dips are accepted, and what the refusal says, are only tested.
 
 ## What's checked at run time
 - Nothing is proved about the C module, which runs in a sandbox. On every run, `pack` checks that
@@ -120,16 +147,19 @@ apart from the reader, that nothing panics is only tested.
 ## What's only tested
 - The sine is right to the nearest billionth at each of the 18,001 dips, against a power series.
 - The two readers agree, on generated and damaged logs.
+- A log with no surveys is packed into the same bytes as before, and only such a log begins with DCL1,
+  which is all that an older program reads.
 - Reading the CSV tables and the options, and printing the reports. The tables of generated logs
-  read back the same, and the whole path from tables to `pieces` and `grades` is compared with a
-  model that looks at one millimeter at a time. Other columns and empty rows change nothing, a
-  row with anything in it is never passed over, and a table with stray quotes in its notes is read
-  in full or refused.
+  read back the same, and the whole path from tables to `pieces`, `grades` and `trace` is compared
+  with a model that looks at one millimeter at a time, with surveys and without. Other columns and
+  empty rows change nothing, a row with anything in it is never passed over, and a table with stray
+  quotes in its notes is read in full or refused.
 - test/sanitizers.sh runs the C module and its glue, src/legacy.c, under AddressSanitizer,
   LeakSanitizer and UBSan. It packs 20,000 logs as memory runs out at each allocation, and reads a
   million changed ones. Stet's side of each call is a stand-in there. The script says that it was
   skipped if the C compiler has no sanitizers.
-- test/large.py runs every command on a mine of 2,000 holes and 450,000 samples. Each takes under a
-  second. It also packs a table that ends in a million empty rows.
+- test/large.py runs every command on a mine of 2,000 holes and 450,000 samples, with surveys and
+  without, and on one hole that turns 200,000 times. Each takes under a second. It also packs a table
+  that ends in a million empty rows.
 
 `stet prove --thorough` checks the proofs, and `stet test --thorough --scripts` runs all the tests.
