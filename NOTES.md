@@ -1,7 +1,9 @@
 # Notes
 
 ## Open questions
-None.
+- What is the `class` of a row with no tested core? The ticket for `--cutoff` names only `ore` and
+  `waste`, but such a row has no grade to compare. Calling it waste would treat its core as if it had
+  no copper, against rule 2. So its `class` is blank, like its grade, even at a cutoff of 0.
 
 ## Rules that must always hold
 1. The pieces of a hole add up exactly to its length in millimeters, with no gap and no overlap.
@@ -20,6 +22,8 @@ None.
     piece and no grade.
 12. Every old log gives the answers that it gave before, and a log with no surveys is packed byte for
     byte as it was. A program from before surveys refuses a log that has any.
+13. A row's mark, `ore` or `waste`, never disagrees with the grade that's printed beside it.
+14. A cutoff only adds its column. The rows, their order and their figures stay the same.
 
 ## Other rules that a user would notice
 - Overlapping samples are never averaged, and their log isn't refused.
@@ -36,7 +40,8 @@ None.
 - A level includes its floor, so a horizontal hole that runs along a floor is in the level above it.
 - Grades are weighted by length along the hole, and not by height or density.
 - A `cu_ppm` of 0 is a measurement of no copper. A blank one is refused.
-- A number with too many decimal places is refused, and never rounded.
+- A number with too many decimal places is refused, and never rounded. Zeros at its end don't count,
+  so `--cutoff 0.30000` is 0.3.
 - The log's fields limit a hole to 16,777.215 m, a name to 255 bytes and a round to 65,535.
 - Every column has to be there once, in any order and any case. Other columns are ignored, even if
   they share a name, and so are plain spaces and tabs around a cell.
