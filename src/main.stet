@@ -83,8 +83,9 @@ data Levels {
 
 data Grades {
   levels: Levels,
-  by_hole: Bool,  // give each hole its own rows
-  by_rock: Bool,  // give each rock type its own rows
+  by_hole: Bool,            // give each hole its own rows
+  by_rock: Bool,            // give each rock type its own rows
+  cutoff: reports.Cutoff?,  // mark each row as ore or waste at this percent of copper
 }
 
 type Height = tables.Meters where 0.001 <= it <= 2_147_483.647
@@ -101,7 +102,7 @@ Pack is cli.Cli {
 
 Dump is cli.Cli { table as "--table" }
 Levels is cli.Cli { height as "--height METERS", datum as "--datum METERS" }
-Grades is cli.Cli
+Grades is cli.Cli { cutoff as "--cutoff PERCENT" }
 
 fn Levels.pit(self) -> Pit { Pit { height: @height.units, datum: i32(@datum.units) } }
 
@@ -217,7 +218,7 @@ fn print_pieces(file: cli.File, options: Levels) {
 fn print_grades(file: cli.File, options: Grades) {
   log = read_holes(file)
   grouping = Grouping { by_hole: options.by_hole, by_rock: options.by_rock }
-  print_with(add => reports.write_grades(log, options.levels.pit(), grouping, add))
+  print_with(add => reports.write_grades(log, options.levels.pit(), grouping, options.cutoff, add))
 }
 
 fn print_trace(file: cli.File) {

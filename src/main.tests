@@ -549,3 +549,113 @@ test "trace refuses a log that's damaged or missing" with scenarios {
     expect run_command("trace gone") == refusal(2, "gone: no such file or folder")
   })
 }
+
+// The tables and the figures in the first two tests that use this are the owner's. The mean of the
+// level at 1180 is 2,999.5 ppm.
+fn with_marginal_ore(scene: fn()) {
+  hole_rows = holes_header + "A,1200,-90,30\nB,1200,-30,20\n"
+  rock_rows = rocks_header + "A,0,25,porphyry\nA,25,30,andesite\nB,0,20,andesite\n"
+  sample_rows = samples_header + """
+    A,0,10,8000,,1
+    A,10,15,2999,,1
+    A,15,20,3000,,1
+    A,20,30,5000,,1
+    A,25,30,-3,100,2
+    B,0,20,1000,,1
+    """
+  with_tables(hole_rows, rock_rows, sample_rows, "", scene)
+}
+
+test "a level is ore if its grade, as it's printed, reaches the cutoff" with scenarios {
+  with_marginal_ore(() => {
+    for (cutoff, top, middle, bottom) in [
+      ("0.3", "ore", "ore", "waste"),
+      ("0.3001", "ore", "waste", "waste"),
+      ("100", "waste", "waste", "waste"),
+      ("0", "ore", "ore", "ore"),
+      ("0.30000", "ore", "ore", "waste"),
+    ] {
+      expect run_command("grades log --height 10 --cutoff {cutoff}") == CommandResult {
+        stdout: """
+          level_m,{grade_columns},class
+          1190.000,0.3333,100.0,30.000,30.000,0.000,0.000,0.000,{top}
+          1180.000,0.3000,100.0,10.000,10.000,0.000,0.000,0.000,{middle}
+          1170.000,0.2525,100.0,10.000,5.000,5.000,0.000,0.000,{bottom}
+
+          """,
+      }
+    }
+  })
+}
+
+test "a row for one hole and rock is marked by its own grade" with scenarios {
+  with_marginal_ore(() => {
+    expect run_command("grades log --height 10 --cutoff 0.3 --by-hole --by-rock") == CommandResult {
+      stdout: """
+        hole,level_m,rock,{grade_columns},class
+        A,1190.000,porphyry,0.8000,100.0,10.000,10.000,0.000,0.000,0.000,ore
+        A,1180.000,porphyry,0.3000,100.0,10.000,10.000,0.000,0.000,0.000,ore
+        A,1170.000,andesite,0.0050,100.0,5.000,0.000,5.000,0.000,0.000,waste
+        A,1170.000,porphyry,0.5000,100.0,5.000,5.000,0.000,0.000,0.000,ore
+        B,1190.000,andesite,0.1000,100.0,20.000,20.000,0.000,0.000,0.000,waste
+
+        """,
+    }
+  })
+}
+
+test "a row with no grade is neither ore nor waste, unlike one with no copper" with scenarios {
+  sample_rows = samples_header + """
+    A,0,10,-1,,1
+    A,10,20,-2,,1
+    A,30,40,0,,1
+    A,40,41,1000000,,1
+    A,41,50,-1,,1
+    """
+  with_tables(holes_header + "A,50,-90,50\n", rocks_header, sample_rows, "", () => {
+    for (cutoff, barren) in [("0", "ore"), ("0.0001", "waste"), ("100", "waste")] {
+      expect report_rows("grades log --height 10 --cutoff {cutoff}") == [
+        "40.000,,0.0,10.000,0.000,0.000,10.000,0.000,",
+        "30.000,,0.0,10.000,0.000,0.000,0.000,10.000,",
+        "20.000,,0.0,10.000,0.000,0.000,0.000,10.000,",
+        "10.000,0.0000,100.0,10.000,10.000,0.000,0.000,0.000,{barren}",
+        "0.000,100.0000,10.0,10.000,1.000,0.000,9.000,0.000,ore",
+      ]
+    }
+  })
+}
+
+test "a log with no holes gives just the header, with the cutoff's column" with scenarios {
+  with_tables(holes_header, rocks_header, samples_header, "", () => {
+    expect run_command("grades log --height 10 --cutoff 0.3")
+      == CommandResult { stdout: "level_m,{grade_columns},class\n" }
+  })
+}
+
+fn expect_cutoff_to_be_refused(command: Str) {
+  outcome = run_command(command)
+  expect outcome.exit_code == 2 and outcome.stdout == "" and outcome.stderr.contains("--cutoff")
+}
+
+test "a cutoff that isn't from 0 to 100, with up to four places, is refused" with scenarios {
+  with_marginal_ore(() => {
+    for cutoff in ["3000", "0.30005", "100.0001", "-0.0001", "0.3%", "0,3", "NaN", "1e99", ""] {
+      expect_cutoff_to_be_refused("grades log --height 10 --cutoff {cutoff}")
+    }
+  })
+}
+
+test "only grades takes a cutoff, and its help shows it" with scenarios {
+  with_marginal_ore(() => {
+    expect run_command("grades --help").stdout.contains("--cutoff PERCENT")
+    for command in [
+      "pack holes rocks samples --out log",
+      "dump log",
+      "compare log",
+      "pieces log --height 10",
+      "trace log",
+    ] {
+      expect_cutoff_to_be_refused("{command} --cutoff 0.3")
+    }
+  })
+}

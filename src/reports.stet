@@ -62,13 +62,24 @@ fn copper_cells(copper: Copper) -> List<Text> {
   }
 }
 
-type Percent = Decimal(4)  // So its units are parts per million.
+pub type Percent = Decimal(4)  // So its units are parts per million.
 type Coverage = Decimal(1)
 
+// The lowest grade that counts as ore.
+pub type Cutoff = Percent where 0 <= it <= 100
+
 // Holes are in the log's order, levels go from the top down, and rocks are sorted by name.
-pub fn write_grades<E>(log: [Hole], pit: Pit, grouping: Grouping, add: fn([u8]) fails E) {
+pub fn write_grades<E>(
+  log: [Hole],
+  pit: Pit,
+  grouping: Grouping,
+  cutoff: Cutoff?,
+  add: fn([u8]) fails E,
+) {
   var out = csv.Writer.for_people(',', line_ending: :lf)
-  write_row(edit out, add, group_cells(grouping, "hole", "level_m", "rock") + tally_columns)
+  var header = group_cells(grouping, "hole", "level_m", "rock") + tally_columns
+  if cutoff is not none { header.push("class") }
+  write_row(edit out, add, header)
 
   var rows = grades.by_level(log, pit, grouping).entry_list()
   rows.sort_by(row => (row.key.hole else 0, -row.key.floor, row.key.rock else ""))
@@ -78,7 +89,7 @@ pub fn write_grades<E>(log: [Hole], pit: Pit, grouping: Grouping, add: fn([u8]) 
       edit out,
       add,
       group_cells(grouping, hole, meters(row.key.floor), row.key.rock else "")
-        + tally_cells(row.value),
+        + tally_cells(row.value, cutoff),
     )
   }
 }
@@ -95,12 +106,13 @@ const tally_columns: List<Text> = [
   "cu_pct", "coverage_pct", "length_m", "measured_m", "below_limit_m", "lost_m", "untested_m",
 ]
 
-fn tally_cells(tally: Tally) -> List<Text> {
+fn tally_cells(tally: Tally, cutoff: Cutoff?) -> List<Text> {
   // With no tested core, the grade is left blank, so that nobody reads it as zero.
   claim if tally.measured + tally.below_limit == 0 { result[0] == "" }
 
-  [
-    if tally.grade() is some(ppm) { Percent.units(ppm).text() } else { "" },
+  grade = tally.grade().map(ppm => Percent.units(ppm))
+  var cells: List<Text> = [
+    grade?.text() else "",
     Coverage.units(tally.coverage()).text(),
     meters(tally.length()),
     meters(tally.measured),
@@ -108,4 +120,16 @@ fn tally_cells(tally: Tally) -> List<Text> {
     meters(tally.lost),
     meters(tally.untested),
   ]
+
+  if cutoff is some(lowest) { cells.push(class_cell(grade, lowest)) }
+  cells
+}
+
+// Core that was never tested may well be ore, so a row with no grade isn't called waste.
+fn class_cell(grade: Percent?, cutoff: Cutoff) -> Str {
+  match grade {
+    some(percent) if percent >= cutoff => "ore"
+    some(_) => "waste"
+    none => ""
+  }
 }
