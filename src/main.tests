@@ -632,6 +632,30 @@ test "a log with no holes gives just the header, with the cutoff's column" with 
   })
 }
 
+test "a cutoff only adds its column, and the marks match the model's" (
+  drilled: List<model.Drilled>,
+  request: model.Request,
+  pick: u8,
+) with scenarios {
+  (hole_rows, rock_rows, sample_rows) = model.input_tables(drilled)
+  with_tables(hole_rows, rock_rows, sample_rows, model.pack_options(drilled), () => {
+    straight = drilled.map(hole => model.Drilled { ..hole, surveys: [] })
+    command = "grades log {request.options()}"
+    plain = csv.rows(run_command(command).stdout, ',')
+    column = plain[0].find("cu_pct") else panic("the header has a grade")
+
+    // A mark is likeliest to be wrong where the cutoff is a row's own grade, or just above it.
+    printed = plain[1..].filter_map(cells => reports.Percent.read(cells[column]))
+    tie = if printed.is_empty() { 0 } else { printed[pick % printed.size].units }
+    for ppm in [tie, tie + 1] {
+      marked = csv.rows(run_command("{command} {model.cutoff_option(ppm)}").stdout, ',')
+      expect marked.map(cells => copy cells[..cells.size - 1]) == plain
+      expect marked[1..].map(cells => cells.join(","))
+        == model.expected_rows(straight, request, ppm)
+    }
+  })
+}
+
 fn expect_cutoff_to_be_refused(command: Str) {
   outcome = run_command(command)
   expect outcome.exit_code == 2 and outcome.stdout == "" and outcome.stderr.contains("--cutoff")

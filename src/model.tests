@@ -114,6 +114,8 @@ pub fn Request.options(self) -> Text {
   options
 }
 
+pub fn cutoff_option(ppm: Int) -> Text { "--cutoff {fixed(ppm, 4)}" }
+
 // Returns the position of the test that counts.
 fn Drilled.test_at(self, depth: Int) -> Int? {
   here = List.filled_by(@tests.size, at => Int(at)).filter(at => @covers(@tests[at].span, depth))
@@ -159,7 +161,7 @@ fn Drilled.floor_at(self, depth: Int, request: Request) -> Int {
   floor
 }
 
-fn figures(codes: [Int]) -> Text {
+fn figures(codes: [Int], cutoff_ppm: Int?) -> Text {
   measured = codes.count(code => code >= 0)
   (lost, untested, trace) = (
     codes.count(code => code == -1),
@@ -175,11 +177,14 @@ fn figures(codes: [Int]) -> Text {
   }
 
   lengths = [codes.size, measured, trace, lost, untested].map(length => fixed(length, 3))
-  "{grade},{fixed(1000 * tested / codes.size, 1)},{lengths.join(",")}"
+  cells = "{grade},{fixed(1000 * tested / codes.size, 1)},{lengths.join(",")}"
+  cutoff = cutoff_ppm else return cells
+  printed = grade.to_float() else return "{cells},"
+  if printed >= F64(cutoff) / 10_000.0 { "{cells},ore" } else { "{cells},waste" }
 }
 
 // Returns the rows of `grades`, without its header.
-pub fn expected_rows(holes: [Drilled], request: Request) -> List<Text> {
+pub fn expected_rows(holes: [Drilled], request: Request, cutoff_ppm: Int? = none) -> List<Text> {
   var codes = Map<(Int, Int, Text), List<Int>>()
   for at, hole in holes {
     for depth in 0..=hole.last {
@@ -192,7 +197,7 @@ pub fn expected_rows(holes: [Drilled], request: Request) -> List<Text> {
   codes.keys().sorted().map(key => {
     hole: Text = if request.by_hole { "H{key.0}," } else { "" }
     rock: Text = if request.by_rock { "{key.2}," } else { "" }
-    "{hole}{fixed(-key.1, 3)},{rock}{figures(codes[key])}"
+    "{hole}{fixed(-key.1, 3)},{rock}{figures(codes[key], cutoff_ppm)}"
   })
 }
 

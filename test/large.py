@@ -29,6 +29,12 @@ def report(*arguments):
     return csv.DictReader(io.StringIO(run(*arguments)))
 
 
+def mark(grade, cutoff):
+    if not grade:
+        return ""
+    return "ore" if float(grade) >= cutoff else "waste"
+
+
 def check(holes, rocks, samples, height, surveys=(), *options):
     """Packs the rows, checks that no core goes missing, and returns the grades."""
     tables = {
@@ -64,6 +70,9 @@ def check(holes, rocks, samples, height, surveys=(), *options):
 
     grades = list(report("grades", "log", "--height", height, "--by-rock"))
     assert sum(millimeters(row["length_m"]) for row in grades) == sum(reached.values())
+
+    marked = list(report("grades", "log", "--height", height, "--by-rock", "--cutoff", "0.5001"))
+    assert marked == [{**row, "class": mark(row["cu_pct"], 0.5001)} for row in grades]
     return grades
 
 
