@@ -109,6 +109,17 @@ const tally_columns: List<Text> = [
 fn tally_cells(tally: Tally, cutoff: Cutoff?) -> List<Text> {
   // With no tested core, the grade is left blank, so that nobody reads it as zero.
   claim if tally.measured + tally.below_limit == 0 { result[0] == "" }
+  claim if tally.grade() is some(ppm) { Percent.read(result[0]) == Percent.units(ppm) }
+
+  // The mark agrees with the grade that a reader finds in the same row.
+  claim if cutoff is some(lowest) and Percent.read(result[0]) is some(printed) {
+    result[result.size - 1] == if printed >= lowest { "ore" } else { "waste" }
+  }
+
+  // Core is never written off as waste, or sent to the mill, when none of it was tested.
+  claim if cutoff is not none and tally.measured + tally.below_limit == 0 {
+    result[result.size - 1] == ""
+  }
 
   grade = tally.grade().map(ppm => Percent.units(ppm))
   var cells: List<Text> = [
@@ -131,5 +142,12 @@ fn class_cell(grade: Percent?, cutoff: Cutoff) -> Str {
     some(percent) if percent >= cutoff => "ore"
     some(_) => "waste"
     none => ""
+  }
+}
+
+// A cutoff adds one cell at the end of a row, and changes none of the others.
+pub proof fn a_cutoff_only_adds_a_cell(tally: Tally, cutoff: Cutoff) {
+  claim if tally_cells(tally, none) returns plain and tally_cells(tally, cutoff) returns marked {
+    marked.size == plain.size + 1 and marked[..plain.size] == plain
   }
 }
