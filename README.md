@@ -25,7 +25,7 @@ The last of those prints:
 | `compare` | Runs the old C reader and the new one on a log, and lists each raw record that differs. |
 | `dump` | Prints a log's `holes`, `rocks`, `samples` or `surveys` as they're stored, in the form that `pack` takes. |
 | `pieces` | Cuts each hole wherever the level, rock or sample changes, and shows which sample counts. |
-| `grades` | Prints a row for each level. `--by-hole` and `--by-rock` split the rows further. |
+| `grades` | Prints a row for each level. `--by-hole` and `--by-rock` split the rows further, and `--cutoff PERCENT` marks each as ore or waste. |
 | `trace` | Prints each hole's elevation at its collar, its surveys and its end, beside what it would be with no surveys. |
 
 `--height` is the height of the pit's steps, and `--datum` is the elevation of any one level's floor
@@ -33,6 +33,25 @@ The last of those prints:
 
 The exit code is 1 for a bad table or log, 2 for a wrong option or a file that can't be read, 3 if
 output couldn't be written, and 4 if the C module and the new reader disagree.
+
+## Ore and waste
+`grades --cutoff PERCENT` adds a last column, `class`, which is `ore` where the row's grade is at or
+above the cutoff, and `waste` where it's below. The cutoff is in percent copper, like `cu_pct`, so 0.3
+means 3,000 ppm. It runs from 0 to 100, with up to four decimal places.
+
+    tmp/main grades tmp/mine.dcl --height 15 --cutoff 0.5
+
+That prints:
+
+    level_m,cu_pct,coverage_pct,length_m,measured_m,below_limit_m,lost_m,untested_m,class
+    1200.000,,0.0,5.000,0.000,0.000,0.000,5.000,
+    1185.000,0.4393,93.3,45.000,32.000,10.000,3.000,0.000,waste
+    1170.000,0.7500,80.0,25.000,20.000,0.000,0.000,5.000,ore
+
+Each row is marked by its own grade as it's printed, also under `--by-hole` and `--by-rock`. So a mean
+of 2,999.5 ppm, which shows as 0.3000, is ore at a cutoff of 0.3. Coverage plays no part.
+
+**A row with no tested core has no grade, so its `class` is blank** at any cutoff.
 
 ## The tables
 | Table | Columns |
@@ -126,10 +145,14 @@ that has any, and says that it isn't a drilling log.
   Every millimeter has a row, and no row is without core.
 - A row's grade and coverage are the right quotients of its totals. Lost or untested core never
   moves a grade, and without tested core there is no grade.
+- With a cutoff, a row's `class` is `ore` if the number in its `cu_pct` cell reaches the cutoff, and
+  `waste` if it doesn't. Both cells are blank exactly if none of the row's core was tested.
+- A cutoff adds one cell after a row's figures, and changes none of them. That the report keeps the
+  same rows, in the same order, is only tested.
 
-These stop at the pieces and rows in memory. Taking the levels from `--height` and `--datum`, and
-sorting and printing the rows, are only tested. The proofs also cover only runs that finish, so
-apart from the reader, that nothing panics is only tested.
+These stop at the pieces and rows in memory. Taking the levels from `--height` and `--datum`, and the
+cutoff from `--cutoff`, and sorting and printing the rows, are only tested. The proofs also cover only
+runs that finish, so apart from the reader, that nothing panics is only tested.
 
 **Packing**
 - `pack` saves only a log whose records all make sense, and the program writes no other file. That
@@ -151,9 +174,10 @@ apart from the reader, that nothing panics is only tested.
   which is all that an older program reads.
 - Reading the CSV tables and the options, and printing the reports. The tables of generated logs
   read back the same, and the whole path from tables to `pieces`, `grades` and `trace` is compared
-  with a model that looks at one millimeter at a time, with surveys and without. Other columns and
-  empty rows change nothing, a row with anything in it is never passed over, and a table with stray
-  quotes in its notes is read in full or refused.
+  with a model that looks at one millimeter at a time, with surveys and without. So are the marks, at
+  a cutoff that's one row's own grade, and just above it. Other columns and empty rows change nothing,
+  a row with anything in it is never passed over, and a table with stray quotes in its notes is read
+  in full or refused.
 - test/sanitizers.sh runs the C module and its glue, src/legacy.c, under AddressSanitizer,
   LeakSanitizer and UBSan. It packs 20,000 logs as memory runs out at each allocation, and reads a
   million changed ones. Stet's side of each call is a stand-in there. The script says that it was
