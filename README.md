@@ -113,10 +113,10 @@ that has any, and says that it isn't a drilling log.
   just the records that it holds, each field in its place. It can't panic on any bytes. The layout
   here is src/layout.stet. That the C module has the same one is only tested, and so is which kind
   of damage a refusal names.
-- A log that was read is then checked, and passes exactly if all of its records make sense. Names
-  are printable and not blank, and no two holes share one. Each hole and interval has a length, and
-  each interval and survey is within its hole. Dips, codes and copper are in range, and each -3 has a
-  limit.
+- `pieces`, `grades` and `trace` then check the log, and it passes exactly if all of its records make
+  sense. Names are printable and not blank, and no two holes share one. Each hole and interval has a
+  length, and each interval and survey is within its hole. Dips, codes and copper are in range, and
+  each -3 has a limit. `dump` and `compare` don't make that check.
 - The check carries every hole, rock, sample and survey over unchanged and in order, and takes no
   negative code for a measurement. A detection limit is kept only for the code -3.
 - No piece, grade or trace is worked out from a log that the reader or the check refused.
@@ -132,33 +132,41 @@ that has any, and says that it isn't a drilling log.
 - At every millimeter, the sample and the rock that count are the ones that the rules above choose.
   So a retest changes nothing outside its own depths, and lost or untested core erases no result.
 - Every millimeter of a piece has its middle in the piece's level, and in no other. Its dip is the
-  one that the rules above choose, and it begins just where the one before it ended. That's given the
-  sine of each dip to nine places, which is only tested.
-- A piece ends only where the level, the rock or the sample changes.
+  one that the rules above choose, and it begins just where the one before it ended.
+- A piece ends only where the level changes, or the row of rocks or samples that counts. So two rows
+  that name the same rock still make two pieces.
 - Whatever a hole's surveys are, each millimeter keeps its rock and its sample.
-- Surveys that all repeat a hole's own dip change no piece, and none of the totals behind a grade.
-  Such a hole, or one with no surveys, is on exactly one straight line.
+- A hole is exactly straight if it has no surveys, or if they all repeat its own dip. Such surveys
+  change no piece, and none of the totals behind a grade.
 - A trace has one row for each different depth among a hole's collar, its surveys and its end, from
-  shallow to deep. Both of its elevations are the right ones, rounded as above, given the same sines.
-- Each row's measured, below-limit, lost and untested lengths, and its length-weighted copper, are
-  the sums over just the millimeters of its level, and of its hole and rock if those are asked for.
-  Every millimeter has a row, and no row is without core.
-- A row's grade and coverage are the right quotients of its totals. Lost or untested core never
-  moves a grade, and without tested core there is no grade.
+  shallow to deep. Both of a row's elevations are right to the nearest millimeter.
+- Each row of `grades` adds up just the core in its level, and in its hole and rock if those are asked
+  for. That goes for its copper, and for its measured, below-limit, lost and untested lengths. Every
+  millimeter has a row, and no row is without core.
+- A row's grade is the mean over its tested core, to the nearest ppm, and its coverage is the share
+  that was tested, rounded down. Lost or untested core never moves a grade, and without tested core
+  there is no grade.
 - With a cutoff, a row's `class` is `ore` if the number in its `cu_pct` cell reaches the cutoff, and
   `waste` if it doesn't. Both cells are blank exactly if none of the row's core was tested.
 - A cutoff adds one cell after a row's figures, and changes none of them. That the report keeps the
   same rows, in the same order, is only tested.
 
-These stop at the pieces and rows in memory. Taking the levels from `--height` and `--datum`, and the
-cutoff from `--cutoff`, and sorting and printing the rows, are only tested. The proofs also cover only
-runs that finish, so apart from the reader, that nothing panics is only tested.
+These proofs stop at the pieces and rows in memory, and cover only runs that finish. So these are only
+tested:
+- the sine of each dip, on which the levels and elevations rest
+- that the options are passed on as you gave them
+- that the rows are sorted and printed correctly, with each figure under its own heading
+- that nothing panics, apart from the reader
 
 **Packing**
-- `pack` saves only a log whose records all make sense, and the program writes no other file. That
-  the log has every row of your tables, and that it never replaces one of them, is only tested.
+- `pack` saves only a log whose records all make sense, and the program writes no other file.
 - No log is saved with a dip above 0, of a hole or of any survey, unless `--allow-upward` was given.
   That other dips are accepted, and what the refusal says, are only tested.
+
+It's only tested that the log has every row of your tables, with the values that you wrote, and that
+it never replaces one of those tables. **Two bugs are known there,** and REVIEWS.md has both. Stray
+quotes can make `pack` lose a row without a word. And if `--surveys` is given twice, the first table is
+ignored, and `--out` can replace it.
 
 ## What's checked at run time
 - Nothing is proved about the C module, which runs in a sandbox. On every run, `pack` checks that
@@ -176,8 +184,8 @@ runs that finish, so apart from the reader, that nothing panics is only tested.
   read back the same, and the whole path from tables to `pieces`, `grades` and `trace` is compared
   with a model that looks at one millimeter at a time, with surveys and without. So are the marks, at
   a cutoff that's one row's own grade, and just above it. Other columns and empty rows change nothing,
-  a row with anything in it is never passed over, and a table with stray quotes in its notes is read
-  in full or refused.
+  and a row with anything in it is never taken for an empty one. A table with stray quotes in a column
+  of notes is read in full or refused, if its rows are otherwise sound.
 - test/sanitizers.sh runs the C module and its glue, src/legacy.c, under AddressSanitizer,
   LeakSanitizer and UBSan. It packs 20,000 logs as memory runs out at each allocation, and reads a
   million changed ones. Stet's side of each call is a stand-in there. The script says that it was
