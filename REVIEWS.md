@@ -65,3 +65,66 @@ These follow the rules as they're written, but could mislead. The first two are 
   Two `pack`s replacing a log while `grades` reads it.
 - A million holes, 10 million samples, a million surveys in one hole, a million rock names and 16,384
   columns. No command took over 7 s or 1.1 GB.
+
+## 2027-01-09, a second review, at 5acee9f
+Two more bugs, both in how `pack` reads a table. The code hasn't changed since the review above, so
+its two bugs are still open. The cases here use the hole `A,100,-90,30` and no rocks.
+
+### Bug 3: ditto marks in three columns lose every other row of a sound table
+Unlike bug 1, this needs no second flaw. Every row has all of its cells and sound numbers, and the
+ditto marks are only in columns that `pack` ignores. Pack these samples:
+
+    hole,from_m,to_m,cu_ppm,limit_ppm,round,lab,date,by
+    A,0,10,1000,,1,ALS,2026-11-03,JS
+    A,10,30,1000,,1,",","
+    A,10,30,40000,,2,",","
+
+**Right:** `pack` keeps all three rows, or refuses the table, as it does when the marks are in one
+column. Rule 9 of NOTES.md is that it never leaves out a row that has anything in it. With `x` in
+place of each quote, `grades --height 50 --cutoff 0.3` gives 2.7000 and `ore`.
+
+**Seen:** `pack` prints nothing and exits 0, and the retest isn't in the log. The grade is 0.1000
+and `waste`, at a coverage of 100.0.
+
+- It happens in all four tables, with marks in three or five columns and in an even number of rows.
+  Of 29 samples, 28 of them with ditto marks, 15 were packed.
+- The columns needn't be side by side: rows that end in `",S1,",7,"` and `",S2,",8,"` become one.
+- If one of the three is `rock`, a rock is also invented. Under `hole,from_m,to_m,rock,date,by`, the
+  rows `A,10,20,",","` and `A,20,30,",","` become one rock from 10 to 20 m, whose name is a comma.
+
+### Bug 4 (minor): a whole number is refused if it's written with just three decimal places
+Pack the sample `A,0.000,30.000,4500.000,,1`, as an export with three places for each measure has it.
+
+**Right:** it packs as 4,500 ppm, as `4500.00` would. NOTES.md says that zeros at the end of a number
+don't count.
+
+**Seen:** exit 1, with `cu_ppm: must be a whole number, on line 2`. It also refuses `0.000`, `-1.000`
+and `450.000`, though `450.0`, `450.00` and `450.0000` all pack. The same goes for `limit_ppm`
+and `round`. Nothing is lost. `450.000` could mean 450,000 in some countries, so the owner may prefer
+to keep the refusal, and have the note and the message say why.
+
+### For the owner to decide
+Both follow NOTES.md as it's written.
+1. **Should `--out` replace a file that isn't a log?** If `--surveys` is left off by a slip, as in
+   `pack holes.csv rocks.csv samples.csv --out surveys.csv`, the table of surveys is replaced by a
+   log, with exit 0. Only the tables that the same run reads are protected.
+2. **Should a real note of two lines stop `pack`?** A rock with the properly quoted note
+   `veins at 2, 4, 7, 9 m`, and `qz, py` on its second line, is refused. The message says to look for
+   a stray quote, though there's none, and the table packs only once the note is reworded.
+
+### What else was tried, with no bug found
+- 4,000 random tables of all four kinds, built from known rows. They had shuffled columns, mixed line
+  endings, byte-order marks, padded quotes, empty rows, and notes and headings of several lines. Each
+  came back from `dump` exactly, or was refused at the line of the mistake that was put in it.
+- 35 spellings of numbers in each of four columns, such as exponents, other scripts' digits and
+  overflows. None was read as a wrong value.
+- Options that are abbreviated, negated or empty, and values for `--allow-upward`, which are all
+  refused. The last of a repeated `--height`, `--cutoff`, `--table` or `--out` counts.
+- 120 `pack`s that were sent SIGINT, SIGTERM, SIGHUP or SIGKILL. The log was always the old one or the
+  new one, and no stray file remained.
+- Full and closed output for every report. `--out` as a device, a name of 255 bytes or one that isn't
+  UTF-8, and a table by way of /dev/stdin. Running through a link, and without main.foreign.
+- Old logs with blank names, terminal codes or another log in a name, and 16 names like formulas or
+  their escapes, which all stayed apart in `grades --by-rock`.
+- Tables made to be slow: cells of millions of spaces, quotes, digits or lines, 300,000 columns,
+  500,000 empty rows among full ones, and a million nested retests. No command took over 2 s.
