@@ -683,3 +683,33 @@ test "only grades takes a cutoff, and its help shows it" with scenarios {
     }
   })
 }
+
+const one_hole = holes_header + "A,100,-90,30\n"
+
+const line_break_complaint = "a quote isn't closed before a line break (look for a stray quote, or give --allow-line-breaks if the cell really has several lines)"
+
+// The tables are the owner's. In each, stray quotes make one valid row of two.
+test "stray quotes that join rows are refused at their first line" with scenarios {
+  columns = samples_header.trim()
+  dittos = """
+    {columns},lab,date,by
+    A,0,10,1000,,1,ALS,2026-11-03,JS
+    A,10,30,1000,,1,",","
+    A,10,30,40000,,2,",","
+
+    """
+  short_row = "{columns},note,by\nA,0,30,1000,,1,\"\nA,10,30,40000,,2,\",JS\n"
+  in_header = "{columns},\"note\nA,0,5,9000,,1\"\nA,5,9,100,,1,\n"
+  with_example(() => {
+    before = saved_log()
+    for (sample_rows, line) in [(dittos, 3), (short_row, 2), (in_header, 1)] {
+      write_tables(one_hole, rocks_header, sample_rows)
+      for out in ["log", "new"] {
+        expect run_command("pack holes rocks samples --out {out}")
+          == refusal(1, "samples: line {line}: {line_break_complaint}")
+      }
+    }
+
+    expect saved_log() == before and scenarios.read_file_bytes("new") is none
+  })
+}
