@@ -228,6 +228,46 @@ test "whatever is typed in a column of notes, a table is read in full or refused
   expect log == log_from(table, lines_of(rows), names)
 }
 
+// One line of a table. Its notes repeat to fill their columns, and it may leave off its last cell.
+data TypedLine { notes: Notes, is_short: Bool }
+type Notes = List<Typed> where 1 <= it.size <= 2
+type NoteColumns = List<u8> where 1 <= it.size <= 5
+type TypedLines = List<TypedLine> where 2 <= it.size <= 5
+
+fn record_count(table: Table, log: [raw.Hole]) -> Int {
+  log.sum(hole => match table {
+    :holes => 1
+    :rocks => hole.rocks.size
+    :samples => hole.samples.size
+    :surveys => hole.surveys.size
+  })
+}
+
+test "each line after the header becomes exactly one record, or its table is refused" (
+  table: Table,
+  columns: NoteColumns,
+  lines: TypedLines,
+  ending: csv.LineEnding,
+) {
+  names = List.filled_by(lines.size - 1, at => "H{at}")
+  var rows = [header_of(table)] + names.map(name => sound_row(table, name))
+  for at, edit cells in rows {
+    line = lines[at]
+    for nth, column in columns {
+      cells.insert(cells.size - column % (cells.size + 1), line.notes[nth % line.notes.size].cell)
+    }
+
+    if line.is_short { cells.truncate(cells.size - 1) }
+  }
+
+  log = log_from(table, lines_of(rows).replace("\n", ending.text()), names) catch BadTable(_) {
+    expect lines.any(line => line.is_short or line.notes.any(note => note != :plain))
+    return
+  }
+
+  expect record_count(table, log) == names.size
+}
+
 test "a note of several lines isn't taken for swallowed rows" {
   note = each(
     "grey\nhard",
