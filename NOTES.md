@@ -15,7 +15,8 @@
 7. `pack` never saves a hole or a survey that goes upward, unless `--allow-upward` was given.
 8. Two different names that aren't UTF-8, or that have control characters, never come out of `dump`
    alike.
-9. `pack` never leaves out a row that has anything in it.
+9. `pack` never leaves out a row that has anything in it. Unless `--allow-line-breaks` was given, each
+   line after a header that has anything in a cell becomes exactly one record, or its table is refused.
 10. Surveys change only the level that core counts toward. Each millimeter keeps its rock and its
     sample, and counts exactly once.
 11. A path has no jumps and gathers no rounding: surveys that all repeat a hole's own dip change no
@@ -57,8 +58,8 @@
   `grades` and `trace` refuse them, and `dump` and `compare` escape them.
 - To `pack`, a name that `dump` escaped is like any other. Each `\xC4` takes four of its 255 bytes,
   and spaces around it are dropped, so names that differ only in those spaces become one.
-- A quoted cell may have several lines. But if it also has as many commas as a row, with two bare
-  numbers among them, the table is refused, since stray quotes seem to have swallowed rows.
+- A line break in quotes is reported before any other mistake in its table. A quote that's never
+  closed gets the same message if a line break follows it, though no option lets it through.
 - One record that makes no sense, such as an unknown code or a survey past the end of its hole,
   stops `pack`, `pieces`, `grades` and `trace`. `dump` and `compare` still read such a log.
 - `pack` replaces the file that `--out` names, all at once, unless it's one of the tables.

@@ -65,6 +65,13 @@ After the header, a row whose cells are all empty, or only spaces and tabs, is p
 many cells it has. Its line still counts in messages. A row with anything in any cell is read or
 refused, even if that's in a column that `pack` doesn't use.
 
+Stray quotes, such as ditto marks, can join several rows into one, and a table can't say whether
+that's meant. So `pack` refuses a table with a line break (LF or CR) inside a quoted cell, in any column
+or in the header, and gives the line where the first such cell begins. With `--allow-line-breaks`,
+quotes are taken on trust, and a quoted cell may have several lines, whatever they hold. **With that
+option, stray quotes can join rows unnoticed.** A name with a line break is still refused, and so is a
+quote that's never closed.
+
 Many mines write down as positive, and a table can't say which it means. So `pack` refuses any dip
 above 0, of a hole or a survey, unless you give it `--allow-upward`. With that option the sign is
 taken on trust: a positive dip is a hole that's drilled upward, and a table that writes down as
@@ -164,9 +171,8 @@ tested:
   That other dips are accepted, and what the refusal says, are only tested.
 
 It's only tested that the log has every row of your tables, with the values that you wrote, and that
-it never replaces one of those tables. **Two bugs are known there,** and REVIEWS.md has both. Stray
-quotes can make `pack` lose a row without a word. And if `--surveys` is given twice, the first table is
-ignored, and `--out` can replace it.
+it never replaces one of those tables. **One bug is known there,** and REVIEWS.md has it. If
+`--surveys` is given twice, the first table is ignored, and `--out` can replace it.
 
 ## What's checked at run time
 - Nothing is proved about the C module, which runs in a sandbox. On every run, `pack` checks that
@@ -184,8 +190,9 @@ ignored, and `--out` can replace it.
   read back the same, and the whole path from tables to `pieces`, `grades` and `trace` is compared
   with a model that looks at one millimeter at a time, with surveys and without. So are the marks, at
   a cutoff that's one row's own grade, and just above it. Other columns and empty rows change nothing,
-  and a row with anything in it is never taken for an empty one. A table with stray quotes in a column
-  of notes is read in full or refused, if its rows are otherwise sound.
+  and a row with anything in it is never taken for an empty one. Unless line breaks are allowed, each
+  line after the header that has anything in a cell becomes exactly one record, or its table is
+  refused. That's tried with stray quotes in up to five columns, in the header and in short rows.
 - test/sanitizers.sh runs the C module and its glue, src/legacy.c, under AddressSanitizer,
   LeakSanitizer and UBSan. It packs 20,000 logs as memory runs out at each allocation, and reads a
   million changed ones. Stet's side of each call is a stand-in there. The script says that it was

@@ -72,6 +72,8 @@ data Pack {
   surveys: cli.File?,  // a table of dips that were measured down the holes
   out: cli.File,
   allow_upward: Bool,  // take a dip above 0 for a hole that's drilled upward
+  // let a quoted cell have several lines, though stray quotes can then join rows
+  allow_line_breaks: Bool,
 }
 
 data Dump { table: tables.Table = :samples }
@@ -148,7 +150,7 @@ fn read_table(file: cli.File, add: fn(Str) fails tables.BadTable) {
 }
 
 fn pack(options: Pack) {
-  var draft = tables.Draft(options.allow_upward)
+  var draft = tables.Draft(options.allow_upward, options.allow_line_breaks)
   read_table(options.holes, table => draft.add_holes(table))
   read_table(options.rocks, table => draft.add_rocks(table))
   read_table(options.samples, table => draft.add_samples(table))

@@ -713,3 +713,21 @@ test "stray quotes that join rows are refused at their first line" with scenario
     expect saved_log() == before and scenarios.read_file_bytes("new") is none
   })
 }
+
+const noted_rocks = """
+  hole,from_m,to_m,rock,note
+  A,0,20,porphyry,"veins at 2, 4, 7, 9 m
+  qz, py"
+  A,20,30,andesite,
+
+  """
+
+test "a note of two lines needs an option, which the help shows" with scenarios {
+  with_tables(one_hole, noted_rocks, samples_header, "--allow-line-breaks", () => {
+    expect run_command("dump log --table rocks").stdout
+      == rocks_header + "A,0.000,20.000,porphyry\nA,20.000,30.000,andesite\n"
+    expect run_command("pack holes rocks samples --out log --allow-upward")
+      == refusal(1, "rocks: line 2: {line_break_complaint}")
+    expect run_command("pack --help").stdout.contains("--allow-line-breaks")
+  })
+}

@@ -37,7 +37,7 @@ type Entry { stored: raw.Hole, checked: Hole }
 
 // Collects rows into a log. Each row is checked as it's added, so that a mistake is reported by its
 // line. Add the holes first.
-pub type Draft { allow_upward: Bool, by_name: Map<Text, Entry> }
+pub type Draft { allow_upward: Bool, allow_line_breaks: Bool, by_name: Map<Text, Entry> }
   claim every name, entry in @by_name {
     holes.is_valid_hole(entry.stored)
       and entry.stored.name == name.bytes
@@ -46,11 +46,14 @@ pub type Draft { allow_upward: Bool, by_name: Map<Text, Entry> }
   }
 
 // Many mines write down as positive, and a table can't say which it means. So a dip above 0 is
-// refused unless `allow_upward` says that it's meant.
-pub fn Draft.new(allow_upward: Bool) -> Draft { Draft { allow_upward, by_name: Map() } }
+// refused unless `allow_upward` says that it's meant. Nor can it tell a note of several lines from
+// rows that stray quotes have joined, so a line break in a cell needs `allow_line_breaks`.
+pub fn Draft.new(allow_upward: Bool, allow_line_breaks: Bool = false) -> Draft {
+  Draft { allow_upward, allow_line_breaks, by_name: Map() }
+}
 
 pub fn Draft.add_holes(edit self, table: Str) {
-  each_row<HoleRow>(table, row => {
+  each_row<HoleRow>(table, @allow_line_breaks, row => {
     if @by_name.has(row.hole) { fail Problem.repeated_name }
     if row.dip_deg > 0 and not @allow_upward { fail Problem.upward }
     stored = raw.Hole {
@@ -66,7 +69,7 @@ pub fn Draft.add_holes(edit self, table: Str) {
 }
 
 pub fn Draft.add_rocks(edit self, table: Str) {
-  each_row<RockRow>(table, row => {
+  each_row<RockRow>(table, @allow_line_breaks, row => {
     edit entry = @by_name.get(row.hole) else fail Problem.unknown_hole
     rock = raw.Rock { from: row.from_m.units, to: row.to_m.units, name: to_name(row.rock) }
     entry.checked.add_rock(rock)
@@ -75,7 +78,7 @@ pub fn Draft.add_rocks(edit self, table: Str) {
 }
 
 pub fn Draft.add_samples(edit self, table: Str) {
-  each_row<SampleRow>(table, row => {
+  each_row<SampleRow>(table, @allow_line_breaks, row => {
     edit entry = @by_name.get(row.hole) else fail Problem.unknown_hole
     sample = raw.Sample {
       from: row.from_m.units,
@@ -91,7 +94,7 @@ pub fn Draft.add_samples(edit self, table: Str) {
 }
 
 pub fn Draft.add_surveys(edit self, table: Str) {
-  each_row<SurveyRow>(table, row => {
+  each_row<SurveyRow>(table, @allow_line_breaks, row => {
     edit entry = @by_name.get(row.hole) else fail Problem.unknown_hole
     if row.dip_deg > 0 and not @allow_upward { fail Problem.upward }
     survey = raw.Survey {
@@ -117,12 +120,19 @@ fn to_name(text: Str) -> raw.Name {
   copy text.bytes
 }
 
-fn each_row<Row: csv.Csv + Owned>(table: Str, handle: fn(Row) fails Problem) {
+fn each_row<Row: csv.Csv + Owned>(
+  table: Str,
+  allow_line_breaks: Bool,
+  handle: fn(Row) fails Problem,
+) {
   columns = csv.column_names<Row>()
   strict = csv.repair(table, ',', csv.Leniency { trim_around_quotes: true })
+  if not allow_line_breaks and first_broken_cell(strict) is some(line) {
+    fail BadTable { message: "line {line}: {broken_cell_message}" }
+  }
+
   text = tidied(strict, columns) catch e { fail BadTable { message: "{e}" } }
   var rows = csv.named_reader(text, ',') catch e { fail BadTable { message: "{e}" } }
-  check_quotes(rows.names, rows.line)
   rows.rename_columns(column_name) catch e { fail BadTable { message: "{e}" } }
 
   // Checking here also refuses an empty file, or the wrong table with no rows.
@@ -133,7 +143,6 @@ fn each_row<Row: csv.Csv + Owned>(table: Str, handle: fn(Row) fails Problem) {
   }
 
   while rows.next() catch e { fail BadTable { message: "{e}" } } {
-    check_quotes(rows.row, rows.line)
     row = rows.decode<Row>(csv.RecordOptions { trim_cells: true }) catch e {
       fail BadTable { message: "{e}" }
     }
@@ -172,21 +181,31 @@ fn tidied(table: Str, columns: [Text]) -> Text {
   }
 }
 
-// Two stray quotes in one column, such as ditto marks, are valid CSV: all that's between them is
-// one cell. That cell then has a whole row's commas and at least two numbers, which tells it
-// from a note of several lines.
-fn check_quotes(cells: [Text], line: Int) {
-  for cell in cells {
-    if not cell.has('\n') or cell.count(",") < cells.size - 1 { continue }
-    if cell.split_in(cell_ends).count(part => part.trim().to_float() is not none) >= 2 {
-      fail BadTable {
-        message: "line {line}: a quoted cell seems to run on into later rows (look for a stray quote)",
-      }
-    }
+const broken_cell_message = "a quote isn't closed before a line break (look for a stray quote, or give --allow-line-breaks if the cell really has several lines)"
+
+// Returns the line on which the first quoted cell with an LF or a CR begins. This doesn't use a
+// csv.Reader, because the rows that a stray quote runs into often aren't valid CSV.
+fn first_broken_cell(table: Str) -> Int? {
+  var place = Place.cell_start, line = 1
+  for byte in table.trim_prefix("\u{feff}").bytes {
+    if place is :in_quotes and byte is '\n' | '\r' { return line }
+    if byte == '\n' { line += 1 }
+    place = place_after(place, byte)
   }
+
+  none
 }
 
-const cell_ends = ascii_set(",\n")
+type Place = cell_start | in_quotes | after_quotes | unquoted
+
+table place_after(place: Place, byte: u8) -> Place {
+  :in_quotes    | '"'         => :after_quotes
+  :in_quotes    | _           => :in_quotes
+  :cell_start   | '"'         => :in_quotes
+  :after_quotes | '"'         => :in_quotes  // It was a doubled quote.
+  _             | ',' or '\n' => :cell_start
+  _             | _           => :unquoted
+}
 
 pub type Table = holes | rocks | samples | surveys
 

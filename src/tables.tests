@@ -3,8 +3,8 @@ import ./examples { small_holes, surveyed_holes }
 const holes_header = "hole,collar_m,dip_deg,length_m\n"
 const samples_header = "hole,from_m,to_m,cu_ppm,limit_ppm,round\n"
 
-fn draft_of(hole_rows: Str, allow_upward: Bool = false) -> Draft {
-  var draft = Draft(allow_upward)
+fn draft_of(hole_rows: Str, allow_upward: Bool = false, allow_line_breaks: Bool = false) -> Draft {
+  var draft = Draft(allow_upward, allow_line_breaks)
   draft.add_holes(holes_header + hole_rows)
   draft
 }
@@ -170,8 +170,7 @@ test "two ditto marks don't hide the row between them" {
     A,2,5,200,,1,"
     A,5,10,9000,,1,"
     """
-  expect complaint_about_samples(table)
-    == "line 3: a quoted cell seems to run on into later rows (look for a stray quote)"
+  expect complaint_about_samples(table) == "line 3: {broken_cell_message}"
 }
 
 // Notes as they're typed by hand, with no thought for what a quote means in CSV.
@@ -196,9 +195,14 @@ fn sound_row(table: Table, hole: Str) -> List<Text> {
 fn header_of(table: Table) -> List<Text> { csv.rows(write([], table), ',')[0] }
 
 // Reads one table. Unless it's the table of holes, its holes are those named.
-fn log_from(table: Table, text: Str, names: [Text]) -> List<raw.Hole> {
-  var draft =
-    draft_of(if table is :holes { "" } else { names.map(name => "{name},0,0,10\n").join("") })
+fn log_from(
+  table: Table,
+  text: Str,
+  names: [Text],
+  allow_line_breaks: Bool = false,
+) -> List<raw.Hole> {
+  hole_rows = if table is :holes { "" } else { names.map(name => "{name},0,0,10\n").join("") }
+  var draft = draft_of(hole_rows, allow_line_breaks: allow_line_breaks)
   match table {
     :holes => draft.add_holes(text)
     :rocks => draft.add_rocks(text)
@@ -209,8 +213,13 @@ fn log_from(table: Table, text: Str, names: [Text]) -> List<raw.Hole> {
   draft.finish()
 }
 
-fn complaint_about(table: Table, text: Str, names: [Text]) -> Text {
-  _ = log_from(table, text, names) catch e { return e.message }
+fn complaint_about(
+  table: Table,
+  text: Str,
+  names: [Text],
+  allow_line_breaks: Bool = false,
+) -> Text {
+  _ = log_from(table, text, names, allow_line_breaks) catch e { return e.message }
   "accepted"
 }
 
@@ -268,15 +277,78 @@ test "each line after the header becomes exactly one record, or its table is ref
   expect record_count(table, log) == names.size
 }
 
-test "a note of several lines isn't taken for swallowed rows" {
+test "if line breaks are allowed, a note of several lines may hold anything" {
   note = each(
     "grey\nhard",
     "qz, py, cpy, bn,\nmo, cc, cv, 2 veins, 5",
     "veins at\r\n3, 5, 7",
     "1, 2, 3, 4, 5, 6, 7, 8",
+    "veins at 2, 4, 7, 9 m\nqz, py, cpy, bn",
+    "\nA,5,10,9000,,1,",
+    "grey\rhard",
   )
   table = "hole,from_m,to_m,cu_ppm,limit_ppm,round,notes\nA,0,2,100,,1,\"{note}\"\nA,2,5,200,,1,\n"
-  expect log_from(:samples, table, ["A"])[0].samples.size == 2
+  expect log_from(:samples, table, ["A"], allow_line_breaks: true)[0].samples.size == 2
+}
+
+test "even then, a name can't have a line break, and a quote has to be closed" {
+  name = each("\"a\nb\"", "\"a\rb\"", "\"a\n\"", "\"\r\na\"")
+  bad_name = "line 2: {Problem.bad_name.message}"
+  expect complaint_about(:holes, "{holes_header}{name},0,0,1", [], allow_line_breaks: true)
+    == bad_name
+  for (row, complaint) in [
+    ("A,0,1,{name},", bad_name),
+    ("A,0,1,skarn,\"grey\nA,1,2,skarn,\n", "a quote isn't closed, on line 2"),
+  ] {
+    text = "hole,from_m,to_m,rock,notes\n{row}"
+    expect complaint_about(:rocks, text, ["A"], allow_line_breaks: true) == complaint
+  }
+}
+
+test "the first line break in quotes is reported by its cell's line, whatever else is wrong" {
+  table = each(Table.all)
+  (start, ending) = (each("", "\u{feff}"), each("\n", "\r\n"))
+  header = header_of(table) + ["notes"]
+  for broken in ["\"a\nb\"", "\"\r\"", " \"2\"\",\r\n\" ", "\"a\nb\" c", "\"a\n"] {
+    for other in ["oxide", `"a "",b"`, `vein 2"`, "too,many"] {
+      for row in 0..3 {
+        for column in 0..header.size {
+          var rows: List<List<Text>> = [
+            header,
+            sound_row(table, "A") + [other],
+            sound_row(table, "B") + [other],
+          ]
+          rows[row][column] = broken
+          rows.push(["\"later\nbreak\""])
+          text = start + rows.map(cells => cells.join(",")).join(ending + ending)
+          expect complaint_about(table, text, ["A", "B"])
+            == "line {2 * row + 1}: {broken_cell_message}"
+        }
+      }
+    }
+  }
+}
+
+test "in any valid CSV, the scan for a line break finds the cell that the reader does" (
+  marks: List<Mark>,
+) {
+  text = marks.map(mark => mark.text).join("")
+  var rows = csv.reader(text, ','), expected: Int? = none
+  while expected is none and (rows.next() catch _ { return }) {
+    if rows.row.any(cell => cell.has('\n') or cell.has('\r')) { expected = rows.line }
+  }
+
+  expect first_broken_cell(text) == expected
+}
+
+table Mark | text: Str {
+  letter   | "a"
+  comma    | ","
+  quote    | `"`
+  quoted   | `,"a",`
+  lf       | "\n"
+  cr       | "\r"
+  bom      | "\u{feff}"
 }
 
 test "swallowed rows are noticed however their numbers and lines are written" {
@@ -317,10 +389,11 @@ test "other columns change nothing, and a mistake is still given its line" (
   }
 
   text = lines_of(rows)
-  expect log_from(table, text, ["A"]) == log_from(table, lines_of(plain), ["A"])
+  allow_line_breaks = text.lines().size > rows.size
+  expect log_from(table, text, ["A"], allow_line_breaks) == log_from(table, lines_of(plain), ["A"])
 
   line = text.lines().size + 1
-  expect complaint_about(table, "{text}\nA", ["A"])
+  expect complaint_about(table, "{text}\nA", ["A"], allow_line_breaks)
     == "a row has a different number of cells than the header, on line {line}"
 }
 
@@ -405,12 +478,13 @@ test "empty rows change nothing, but count as lines" (
   }
 
   text = lines_of(rows).replace("\n", ending.text())
-  expected = log_from(table, lines_of(plain), names)
-  expect log_from(table, text, names) == expected
-  expect log_from(table, text + ending.text(), names) == expected
+  allow_line_breaks = note is :two_lines
+  expected = log_from(table, lines_of(plain), names, allow_line_breaks)
+  expect log_from(table, text, names, allow_line_breaks) == expected
+  expect log_from(table, text + ending.text(), names, allow_line_breaks) == expected
 
   line = text.count("\n") + 2
-  expect complaint_about(table, "{text}\nA", names)
+  expect complaint_about(table, "{text}\nA", names, allow_line_breaks)
     == "a row has a different number of cells than the header, on line {line}"
 }
 
@@ -434,7 +508,8 @@ test "a row with anything in any cell is never passed over" {
         var row = List.filled(width, copy "")
         row[at] = anything
         text = lines_of([header, ["", ""], row])
-        expect complaint_about(table, text, ["A"]).ends_with("on line 3")
+        allow_line_breaks = anything.has('\n') or anything.has('\r')
+        expect complaint_about(table, text, ["A"], allow_line_breaks).ends_with("on line 3")
       }
     }
   }
@@ -442,7 +517,7 @@ test "a row with anything in any cell is never passed over" {
 
 test "a line of commas in a note isn't a row" {
   text = "hole,from_m,to_m,rock,notes\nA,0,1,skarn,\"grey\n,,\nhard\"\n,,\nA,2,1,skarn,\n"
-  expect complaint_about(:rocks, text, ["A"])
+  expect complaint_about(:rocks, text, ["A"], allow_line_breaks: true)
     == "line 6: the interval has to end deeper than it starts"
 }
 
