@@ -731,3 +731,27 @@ test "a note of two lines needs an option, which the help shows" with scenarios 
     expect run_command("pack --help").stdout.contains("--allow-line-breaks")
   })
 }
+
+test "a second table of surveys is refused, and changes no file" with scenarios {
+  with_example(() => {
+    before = saved_log()
+    first = surveys_header + "DDH-1,10,-60\n"
+    write_file("one", first)
+    write_file("two", surveys_header + "DDH-2,10,-60\n")
+    for out in ["log", "new", "one"] {
+      expect_repeat_to_be_refused(
+        "pack holes rocks samples --surveys one --surveys two --out {out}",
+        "--surveys",
+      )
+    }
+
+    expect saved_log() == before and scenarios.read_file("one") == first
+    expect scenarios.read_file_bytes("new") is none
+  })
+}
+
+fn expect_repeat_to_be_refused(command: Str, option: Str) {
+  outcome = run_command(command)
+  expect outcome.exit_code == 2 and outcome.stdout == ""
+  expect outcome.stderr.contains("{option} was given twice")
+}
