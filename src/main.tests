@@ -755,3 +755,39 @@ fn expect_repeat_to_be_refused(command: Str, option: Str) {
   expect outcome.exit_code == 2 and outcome.stdout == ""
   expect outcome.stderr.contains("{option} was given twice")
 }
+
+// The commands and their options come from the help, so those that are added later are tried too.
+test "no command takes any option twice, even with the same value" with scenarios {
+  values = Map<Text, Text>.of_pairs([("FILE", "surveys"), ("LOG", "new"), ("NAME", "rocks")])
+  with_bent_holes(() => {
+    var tried = 0
+    for command in help_entries("").filter(words => not words[0].starts_with("-")) {
+      start = command.join(" ").lower_ascii()
+      options = help_entries(command[0]).filter(words => words[0].starts_with("--")).map(words => {
+        [words[0]] + words[1..].map(word => copy (values.get(word) else "1"))
+      })
+
+      all = options.map(words => words.join(" ")).join(" ")
+      for words in options {
+        for again in [words.join(" "), words.join("=")] {
+          expect_repeat_to_be_refused("{start} {all} {again}", words[0])
+          expect scenarios.read_file_bytes("new") is none
+        }
+
+        tried += 1
+      }
+
+      expect run_command("{start} {all}").exit_code == 0
+      scenarios.remove_file("new")
+    }
+
+    expect tried >= 12
+  })
+}
+
+// Returns the words that begin each indented line of the help, such as ["--out", "LOG"].
+fn help_entries(command: Str) -> List<List<Text>> {
+  help = run_command("{command} --help").stdout
+  entries = help.lines().filter_map(line => line.strip_prefix("  "))
+  entries.map(entry => entry.cut_text("  ").0.words().map(word => copy word))
+}
