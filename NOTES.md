@@ -25,6 +25,7 @@
     byte as it was. A program from before surveys refuses a log that has any.
 13. A row's mark, `ore` or `waste`, never disagrees with the grade that's printed beside it.
 14. A cutoff only adds its column. The rows, their order and their figures stay the same.
+15. `pack` never ignores a table that the command line names.
 
 ## Other rules that a user would notice
 - Overlapping samples are never averaged, and their log isn't refused.

@@ -32,7 +32,8 @@ The last of those prints:
 (0 by default). Both are in meters. A level is named by its floor.
 
 The exit code is 1 for a bad table or log, 2 for a wrong option or a file that can't be read, 3 if
-output couldn't be written, and 4 if the C module and the new reader disagree.
+output couldn't be written, and 4 if the C module and the new reader disagree. An option that's
+given twice is a wrong option, even with the same value.
 
 ## Ore and waste
 `grades --cutoff PERCENT` adds a last column, `class`, which is `ore` where the row's grade is at or
@@ -171,8 +172,7 @@ tested:
   That other dips are accepted, and what the refusal says, are only tested.
 
 It's only tested that the log has every row of your tables, with the values that you wrote, and that
-it never replaces one of those tables. **One bug is known there,** and REVIEWS.md has it. If
-`--surveys` is given twice, the first table is ignored, and `--out` can replace it.
+it never replaces one of those tables.
 
 ## What's checked at run time
 - Nothing is proved about the C module, which runs in a sandbox. On every run, `pack` checks that

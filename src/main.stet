@@ -239,7 +239,25 @@ fn run(command: Command) {
   }
 }
 
+// `cli.read` has `reject_repeats`, but that lets a flag be repeated. It takes no abbreviation, and
+// no separate value that begins with --, so each such argument before the operands' -- names an
+// option.
+fn repeated_option() -> Text? {
+  var seen = Set<Text>()
+  for argument in Env.args() {
+    if argument == "--" { break }
+    name = if argument == "-h" { "--help" } else { argument.cut('=').0 }
+    if name.starts_with("--") and not seen.add(name) { return name }
+  }
+
+  none
+}
+
 fn main() -> u8 {
+  if repeated_option() is some(name) {
+    return cli.report(cli.invalid("drillcore", "{system.unquoted_line(name)} was given twice"))
+  }
+
   command = cli.read<Command>("drillcore") catch e { return cli.report(e) }
   run(command) catch failure {
     return io.report(

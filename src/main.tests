@@ -785,6 +785,18 @@ test "no command takes any option twice, even with the same value" with scenario
   })
 }
 
+test "help can't be asked for twice, but operands and values may repeat" with scenarios {
+  with_example(() => {
+    for command in ["--help --help", "trace -h --help", "compare log -h -h"] {
+      expect_repeat_to_be_refused(command, "--help")
+    }
+
+    write_file("--height", saved_log())
+    expect report_rows("grades --height 15 --datum 15 -- --height")
+      == report_rows("grades log --height 15")
+  })
+}
+
 // Returns the words that begin each indented line of the help, such as ["--out", "LOG"].
 fn help_entries(command: Str) -> List<List<Text>> {
   help = run_command("{command} --help").stdout
