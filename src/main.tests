@@ -803,3 +803,14 @@ fn help_entries(command: Str) -> List<List<Text>> {
   entries = help.lines().filter_map(line => line.strip_prefix("  "))
   entries.map(entry => entry.cut_text("  ").0.words().map(word => copy word))
 }
+
+const not_a_log_complaint = "--out names a file that isn't a log, so it wasn't replaced"
+
+test "a table that's named as --out by a slip is left as it was" with scenarios {
+  with_bent_holes(() => {
+    before = scenarios.read_file("surveys")
+    expect run_command("pack holes rocks samples --out surveys")
+      == refusal(2, "surveys: {not_a_log_complaint}")
+    expect scenarios.read_file("surveys") == before
+  })
+}
