@@ -53,6 +53,22 @@ claim before io.save(_, bytes, _) {
     and (options.allow_upward or every hole in found { holes.never_rises(hole) })
 }
 
+// No file is replaced if it has anything in it and doesn't begin as a log does. That's judged by
+// what a look at it found, through any links, with no other save since.
+claim before io.save(out, _, _) {
+  not io.save called
+    and last io.stat(path) returned found
+    and path == out
+    and if found is some(stat)
+        and stat.kind is not :folder | :pipe | :socket | :char_device | :block_device {
+          every contents: List<u8> {
+            if io.holds(out.display(), contents) {
+              contents.size == 0 or contents.starts_with("DCL1") or contents.starts_with("DCL2")
+            }
+          }
+        }
+}
+
 claim never uses files except [files.read, io.save]
 
 // Turns copper drilling logs into grades for each level of a pit.
