@@ -26,6 +26,7 @@
 13. A row's mark, `ore` or `waste`, never disagrees with the grade that's printed beside it.
 14. A cutoff only adds its column. The rows, their order and their figures stay the same.
 15. `pack` never ignores a table that the command line names.
+16. `pack` never replaces a file that has anything in it and doesn't begin as a log does.
 
 ## Other rules that a user would notice
 - Overlapping samples are never averaged, and their log isn't refused.
@@ -63,7 +64,10 @@
   closed gets the same message if a line break follows it, though no option lets it through.
 - One record that makes no sense, such as an unknown code or a survey past the end of its hole,
   stops `pack`, `pieces`, `grades` and `trace`. `dump` and `compare` still read such a log.
-- `pack` replaces the file that `--out` names, all at once, unless it's one of the tables.
+- `pack` replaces a file all at once. It reads the tables before it looks at `--out`, so a bad table
+  is reported first. A file that it can't read isn't replaced even if it's empty.
+- `/dev/stdout` and `/dev/fd/3` are links. If the shell has sent one to an ordinary file, that file is
+  judged like any other, so `--out /dev/stdout >> notes.txt` is refused.
 - `grades` lists holes in the log's order, levels from the top down, and rocks by name. A level that
   no hole reaches has no row, and core with no logged rock has a blank rock.
 - In `pieces`, `sample` counts from 1 within its hole, in the order that `dump` prints.

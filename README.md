@@ -28,6 +28,11 @@ The last of those prints:
 | `grades` | Prints a row for each level. `--by-hole` and `--by-rock` split the rows further, and `--cutoff PERCENT` marks each as ore or waste. |
 | `trace` | Prints each hole's elevation at its collar, its surveys and its end, beside what it would be with no surveys. |
 
+`pack` replaces a file at `--out` only if it's empty or begins with `DCL1` or `DCL2`, as a log does, and
+isn't one of the run's tables. For any other file, or one that it can't read, it exits with 2 and leaves
+the file as it was. A link is judged by the file that it leads to. Devices aren't judged, so
+`--out /dev/stdout` can send a log to another program.
+
 `--height` is the height of the pit's steps, and `--datum` is the elevation of any one level's floor
 (0 by default). Both are in meters. A level is named by its floor.
 
@@ -170,6 +175,9 @@ tested:
 - `pack` saves only a log whose records all make sense, and the program writes no other file.
 - No log is saved with a dip above 0, of a hole or of any survey, unless `--allow-upward` was given.
   That other dips are accepted, and what the refusal says, are only tested.
+- `pack` never replaces a file that has anything in it and doesn't begin with `DCL1` or `DCL2`. That
+  goes by a look just before the save, so it doesn't cover a file that another program writes in
+  between. That logs and empty files are replaced, and what the refusal says, are only tested.
 
 It's only tested that the log has every row of your tables, with the values that you wrote, and that
 it never replaces one of those tables.

@@ -183,15 +183,36 @@ fn pack(options: Pack) {
   }
 
   log = checked_pack(draft.finish())
+  if not (may_replace(options.out.path()) catch e { fail unreadable_out(e) }) {
+    fail Failure {
+      trouble: :cannot_start,
+      message: "{options.out}: --out names a file that isn't a log, so it wasn't replaced",
+    }
+  }
+
   io.save(options.out.path(), log) catch e {
     fail Failure { trouble: :output_lost, message: e.unquoted() }
   }
 }
 
 fn is_same_file(input: cli.File, out: cli.File) -> Bool {
-  io.is_same_file(input.path(), out.path()) catch e {
-    fail Failure { trouble: :cannot_start, message: e.unquoted() }
-  }
+  io.is_same_file(input.path(), out.path()) catch e { fail unreadable_out(e) }
+}
+
+// Only a file's first bytes count, so that a log that's damaged further on can be packed again.
+fn may_replace(out: Path) -> Bool {
+  stat = io.stat(out) else return true
+
+  // Reading one of these could block, or use up its data. `io.save` takes or refuses each.
+  if stat.kind is :folder | :pipe | :socket | :char_device | :block_device { return true }
+
+  file = io.open(out)
+  start = file.read_exact(0, reader.magic_size) else return file.read_exact(0, 1) is none
+  reader.has_magic(start)
+}
+
+fn unreadable_out(e: io.Error) -> Failure {
+  Failure { trouble: :cannot_start, message: "--out can't be checked: {e.unquoted()}" }
 }
 
 // Nothing is proved about the C code, so what it packs is read back before it's trusted.

@@ -1,7 +1,10 @@
 // These tests run the real main, and the real C module, on a simulated machine.
 import csv
+import file_details
 import system { FakeDisk, FakeEnv, FakeLog, FakeStdout }
-import server/scenarios { CommandResult, check_all_or_nothing, run_command, write_file }
+import server/scenarios {
+  CommandResult, check_all_or_nothing, check_concurrent, main_host, run_command, write_file,
+}
 import ./examples
 import ./model
 
@@ -812,5 +815,53 @@ test "a table that's named as --out by a slip is left as it was" with scenarios 
     expect run_command("pack holes rocks samples --out surveys")
       == refusal(2, "surveys: {not_a_log_complaint}")
     expect scenarios.read_file("surveys") == before
+  })
+}
+
+test "a file is replaced exactly if it's empty or begins as a log does, even through a link"
+    with scenarios {
+  with_example(() => {
+    log = saved_log()
+    main_host().run_function(() => file_details.make_symlink("old", "link"))
+    for out in ["old", "link"] {
+      for contents in ["", "DCL1", "DCL2", "DCL1 and damage", "DCL2\n"] {
+        write_file("old", contents)
+        expect run_command("pack holes rocks samples --out {out}") == CommandResult {}
+        expect scenarios.read_file_bytes("old") == log
+      }
+
+      for contents in ["\n", "\x00", "D", "DCL", "DCL0", "DCL3", "dcl1", " DCL1", "\u{feff}DCL1"] {
+        write_file("old", contents)
+        expect run_command("pack holes rocks samples --out {out}")
+          == refusal(2, "{out}: {not_a_log_complaint}")
+        expect scenarios.read_file("old") == contents
+      }
+    }
+  })
+}
+
+test "a file that can't be read isn't replaced" with scenarios {
+  contents = each("", "DCL1", "notes")
+  with_example(() => {
+    write_file("old", contents)
+    main_host().run_function(() => file_details.chmod("old", 0o200))
+    expect run_command("pack holes rocks samples --out old")
+      == refusal(2, "--out can't be checked: old: access is denied")
+    main_host().run_function(() => file_details.chmod("old", 0o600))
+    expect scenarios.read_file("old") == contents
+  })
+}
+
+test "one of the run's tables isn't replaced, even if it begins as a log does" with scenarios {
+  with_tables(one_hole, "DCL1," + rocks_header, samples_header, "", () => {
+    expect run_command("pack holes rocks samples --out rocks")
+      == refusal(2, "--out is one of the inputs")
+  })
+}
+
+test "two packs can replace one log at the same time" with scenarios {
+  with_example(() => {
+    write_file("more", samples_table + "DDH-2,0,1,5,,2\n")
+    check_concurrent("pack holes rocks samples --out log", "pack holes rocks more --out log")
   })
 }

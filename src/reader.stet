@@ -6,7 +6,13 @@ import ./raw { Damage }
 
 const magic = "DCL1"
 const survey_magic = "DCL2"
+pub const magic_size = magic.size
 const checksum_size = 4
+
+// Says whether these bytes begin as a log does.
+pub fn has_magic(bytes: [u8]) -> Bool {
+  bytes.starts_with(magic) or bytes.starts_with(survey_magic)
+}
 
 pub fn read(log: [u8]) -> List<raw.Hole> {
   claim never panics
@@ -22,13 +28,13 @@ pub fn read(log: [u8]) -> List<raw.Hole> {
     if layout.is_log_of(log, stored) { succeeds and result == stored }
   }
 
+  if not has_magic(log) { fail Damage.not_a_log }
   surveyed = log.starts_with(survey_magic)
-  if not surveyed and not log.starts_with(magic) { fail Damage.not_a_log }
-  if log.size < magic.size + checksum_size { fail Damage.cut_short }
+  if log.size < magic_size + checksum_size { fail Damage.cut_short }
   end = log.size - checksum_size
   if log.le32(end) != crc.crc32(0, log[..end]) { fail Damage.bad_checksum }
 
-  var input = cursor.new(log[magic.size..end])
+  var input = cursor.new(log[magic_size..end])
   holes = read_holes(edit input, surveyed) catch cursor.Error(_) { fail Damage.cut_short }
   if not input.is_at_end() { fail Damage.extra_bytes }
   if surveyed and holes.all(hole => hole.surveys.is_empty()) { fail Damage.not_a_log }

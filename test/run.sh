@@ -39,3 +39,31 @@ expect_text err 'no such file or folder'
 
 expect_exit 0 "$PROGRAM" --help
 expect_text out usage
+
+# Only a real machine has these kinds of --out.
+pack_to() {
+  "$PROGRAM" pack "$example/holes.csv" "$example/rocks.csv" "$example/samples.csv" --out "$1"
+}
+
+pack_to /dev/stdout | cmp - log
+expect_exit 0 pack_to /dev/stdout
+cmp out log
+expect_exit 0 pack_to /dev/null
+
+mkdir folder
+expect_exit 3 pack_to folder
+mkfifo pipe
+expect_exit 3 pack_to pipe
+
+ln -s loop loop
+expect_exit 2 pack_to loop
+expect_text err --out
+
+ln -s new dangling
+expect_exit 0 pack_to dangling
+cmp new log
+
+# A name in /dev may be a link to an ordinary file.
+echo keep > notes
+expect_exit 2 pack_to /dev/fd/3 3<> notes
+test "$(cat notes)" = keep
