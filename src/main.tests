@@ -865,3 +865,23 @@ test "two packs can replace one log at the same time" with scenarios {
     check_concurrent("pack holes rocks samples --out log", "pack holes rocks more --out log")
   })
 }
+
+// The tables and the figures are the owner's.
+test "an export with three decimal places in every number packs" with scenarios {
+  sample_rows = samples_header + """
+    A,0.000,10.000,4500.000,,1
+    A,10.000,20.000,-3.000,100.000,1.000
+    A,20.000,25.000,0.000,,1
+    A,25.000,30.000,-1.000,,1
+
+    """
+  with_tables(one_hole, noted_rocks, sample_rows, "--allow-line-breaks", () => {
+    write_file("one", surveys_header + "A,0,-30\n")
+    expect run_command("pack holes rocks samples --surveys one --out log --allow-line-breaks")
+      == CommandResult {}
+    expect report_rows("grades log --height 10 --by-rock --cutoff 0.2") == [
+      "90.000,porphyry,0.2275,100.0,20.000,10.000,10.000,0.000,0.000,ore",
+      "80.000,andesite,0.0000,50.0,10.000,5.000,0.000,5.000,0.000,waste",
+    ]
+  })
+}
