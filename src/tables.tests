@@ -134,6 +134,33 @@ expect complaint_about_sample("A,0,1,0.45,,1") == "cu_ppm: must be a whole numbe
 expect complaint_about_sample("A,0,1.0005,5,,1")
   == "to_m: must be a number with at most 3 decimal places, on line 2"
 
+test "zeros after the point never change a number, and a fraction is never a whole one" {
+  zeros = "0".repeat(each(1, 2, 3, 4, 5, 6, 9, 40))
+  for cells in [
+    ["0", "1", "0", "0", "0"],
+    ["1", "2", "450", "5", "12"],
+    ["2", "10", "+4500", "1000", "65535"],
+    ["0", "1", "1000000", "1000000", "1"],
+    ["0", "1", "-1", "1", "1"],
+    ["0", "1", "-2", "1", "1"],
+    ["0", "1", "-3", "100", "1"],
+  ] {
+    expected = log_from(:samples, "{samples_header}A,{cells.join(",")}", ["A"])
+    for at, column in header_of(:samples)[1..] {
+      var row = cells.map(cell => copy cell)
+      row[at] = "{cells[at]}.{zeros}"
+      expect log_from(:samples, "{samples_header}A,{row.join(",")}", ["A"]) == expected
+      if column.ends_with("_m") { continue }
+
+      for fraction in ["4.5{zeros}", "4.{zeros}1", "\"4,{zeros}\"", "4.{zeros}.{zeros}"] {
+        row[at] = fraction
+        expect complaint_about_sample("A,{row.join(",")}")
+          == "{column}: must be a whole number, on line 2"
+      }
+    }
+  }
+}
+
 // The hole is 10 m long.
 fn complaint_about_surveys(rows: Str, allow_upward: Bool = false) -> Text {
   var draft = draft_of("A,100,-60,10\n", allow_upward)
