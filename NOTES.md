@@ -44,7 +44,7 @@
 - Grades are weighted by length along the hole, and not by height or density.
 - A `cu_ppm` of 0 is a measurement of no copper. A blank one is refused.
 - A number with too many decimal places is refused, and never rounded. Zeros at its end don't count,
-  so `--cutoff 0.30000` is 0.3.
+  so `--cutoff 0.30000` is 0.3. Nor does a point with nothing after it.
 - The log's fields limit a hole to 16,777.215 m, a name to 255 bytes and a round to 65,535.
 - Every column has to be there once, in any order and any case. Other columns are ignored, even if
   they share a name, and so are plain spaces and tabs around a cell.

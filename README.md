@@ -84,7 +84,9 @@ taken on trust: a positive dip is a hole that's drilled upward, and a table that
 positive puts its grades in the wrong levels. The other commands need no option to read a log with
 upward holes.
 
-Depths are measured along the hole, to the millimeter. `cu_ppm` is a whole number, or a code:
+Depths are measured along the hole, to the millimeter. `cu_ppm`, `limit_ppm` and `round` are whole
+numbers. A point is always the decimal mark, and zeros after it don't count, so `450.000` is 450 and
+`4.500` is refused. `cu_ppm` may also be a code:
 
 | Code | Means | Counts as |
 |-|-|-|

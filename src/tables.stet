@@ -7,9 +7,17 @@ import ./raw
 pub type Meters = Decimal(3)  // So its units are millimeters.
 type Degrees = Decimal(2)
 
+// This isn't an integer type, for which csv refuses 450.000 in case the point marks thousands.
+type Whole = Decimal(0)
+
 // The ranges of the log's fields.
 type Depth = Meters where 0 <= it <= 16_777.215
 pub type Elevation = Meters where -2_147_483.648 <= it <= 2_147_483.647
+type Limit = Whole where 0 <= it <= 16_777_215
+type Round = Whole where 0 <= it <= 65_535, "must be from 0 to 65535"
+
+type Copper = Whole
+  where -2_147_483_648 <= it <= 2_147_483_647, "must be from -2147483648 to 2147483647"
 
 data HoleRow { hole: Text, collar_m: Elevation, dip_deg: Degrees, length_m: Depth }
 data RockRow { hole: Text, from_m: Depth, to_m: Depth, rock: Text }
@@ -18,9 +26,9 @@ data SampleRow {
   hole: Text,
   from_m: Depth,
   to_m: Depth,
-  cu_ppm: i32,
-  limit_ppm: raw.U24?,
-  round: u16,
+  cu_ppm: Copper,
+  limit_ppm: Limit?,
+  round: Round,
 }
 
 data SurveyRow { hole: Text, depth_m: Depth, dip_deg: Degrees }
@@ -83,9 +91,9 @@ pub fn Draft.add_samples(edit self, table: Str) {
     sample = raw.Sample {
       from: row.from_m.units,
       to: row.to_m.units,
-      copper: row.cu_ppm,
-      limit: row.limit_ppm else 0,
-      round: row.round,
+      copper: i32(row.cu_ppm.units),
+      limit: row.limit_ppm?.units else 0,
+      round: u16(row.round.units),
     }
 
     entry.checked.add_sample(sample)
@@ -144,7 +152,9 @@ fn each_row<Row: csv.Csv + Owned>(
 
   while rows.next() catch e { fail BadTable { message: "{e}" } } {
     row = rows.decode<Row>(csv.RecordOptions { trim_cells: true }) catch e {
-      fail BadTable { message: "{e}" }
+      // csv words its complaint about a Whole as it does for any other Decimal.
+      message = "{e}".replace("a number with at most 0 decimal places", "a whole number")
+      fail BadTable { message }
     }
 
     handle(row) catch problem {

@@ -134,6 +134,14 @@ expect complaint_about_sample("A,0,1,0.45,,1") == "cu_ppm: must be a whole numbe
 expect complaint_about_sample("A,0,1.0005,5,,1")
   == "to_m: must be a number with at most 3 decimal places, on line 2"
 
+// A number that doesn't fit its field is refused, and never wrapped.
+expect complaint_about_sample("A,0,1,4294967295.000,,1")
+  == "cu_ppm: must be from -2147483648 to 2147483647, on line 2"
+
+expect complaint_about_sample("A,0,1,5,16777216,1") == "limit_ppm: must be 0 to 16777215, on line 2"
+expect complaint_about_sample("A,0,1,5,,65536") == "round: must be from 0 to 65535, on line 2"
+expect complaint_about_sample("A,0,1,5,,-1.000") == "round: must be from 0 to 65535, on line 2"
+
 test "zeros after the point never change a number, and a fraction is never a whole one" {
   zeros = "0".repeat(each(1, 2, 3, 4, 5, 6, 9, 40))
   for cells in [
