@@ -1,9 +1,7 @@
 # Notes
 
 ## Open questions
-- What is the `class` of a row with no tested core? The ticket for `--cutoff` names only `ore` and
-  `waste`, but such a row has no grade to compare. Calling it waste would treat its core as if it had
-  no copper, against rule 2. So its `class` is blank, like its grade, even at a cutoff of 0.
+None.
 
 ## Rules that must always hold
 1. The pieces of a hole add up exactly to its length in millimeters, with no gap and no overlap.
@@ -32,6 +30,10 @@
 - Overlapping samples are never averaged, and their log isn't refused.
 - A retest that's below a coarse limit replaces a finer measurement. So one that's coded -3 with a
   limit of 10,000 ppm turns a measured 20 ppm into 5,000.
+- A row with no tested core has a blank `class` at any cutoff, even 0, since to call it waste would
+  break rule 2.
+- A mark goes by the printed grade alone, even where the coverage is low or all of the core was below
+  its limit. So core that's all coded -3 with a limit of 10,000 ppm is `ore` at a cutoff of 0.3.
 - `compare` looks at the records as they're stored, before any code or overlap is interpreted.
 - A run has one step height for the whole pit.
 - A survey that's replaced is still checked, kept in the log, dumped and counted by `compare`. A
