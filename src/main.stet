@@ -53,6 +53,16 @@ claim before io.save(_, bytes, _) {
     and (options.allow_upward or every hole in found { holes.never_rises(hole) })
 }
 
+// No log is saved until each table in the options has been read and accepted.
+claim before io.save(_, _, _) {
+  last cli.read<Command>(_, _, _, _, _) returned command
+    and command is :pack(options)
+    and read_table(options.holes, _) returned _
+    and read_table(options.rocks, _) returned _
+    and read_table(options.samples, _) returned _
+    and if options.surveys is some(surveys) { read_table(surveys, _) returned _ }
+}
+
 // No file is replaced if it has anything in it and doesn't begin as a log does. That's judged by
 // what a look at it found, through any links, with no other save since.
 claim before io.save(out, _, _) {
