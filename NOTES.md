@@ -13,8 +13,9 @@ None.
 7. `pack` never saves a hole or a survey that goes upward, unless `--allow-upward` was given.
 8. Two different names that aren't UTF-8, or that have control characters, never come out of `dump`
    alike.
-9. `pack` never leaves out a row that has anything in it. Unless `--allow-line-breaks` was given, each
-   line after a header that has anything in a cell becomes exactly one record, or its table is refused.
+9. `pack` never leaves out a row that has anything in it. Each line after a header that has anything
+   in a cell becomes exactly one record, or its table is refused. Under `--allow-line-breaks`, the
+   quotes say where a row ends, so that goes for each row and not for each line.
 10. Surveys change only the level that core counts toward. Each millimeter keeps its rock and its
     sample, and counts exactly once.
 11. A path has no jumps and gathers no rounding: surveys that all repeat a hole's own dip change no
@@ -62,8 +63,9 @@ None.
   `grades` and `trace` refuse them, and `dump` and `compare` escape them.
 - To `pack`, a name that `dump` escaped is like any other. Each `\xC4` takes four of its 255 bytes,
   and spaces around it are dropped, so names that differ only in those spaces become one.
-- A line break in quotes is reported before any other mistake in its table. A quote that's never
-  closed gets the same message if a line break follows it, though no option lets it through.
+- A line break in quotes is reported before any other mistake in a table's rows or header. A quote
+  that's never closed gets the same message if a line break follows it, though no option lets it
+  through.
 - One record that makes no sense, such as an unknown code or a survey past the end of its hole,
   stops `pack`, `pieces`, `grades` and `trace`. `dump` and `compare` still read such a log.
 - `pack` replaces a file all at once. It reads the tables before it looks at `--out`, so a bad table

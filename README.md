@@ -177,8 +177,8 @@ tested:
 - `pack` saves only a log whose records all make sense, and the program writes no other file.
 - No log is saved with a dip above 0, of a hole or of any survey, unless `--allow-upward` was given.
   That other dips are accepted, and what the refusal says, are only tested.
-- No log is saved until each table in the options has been read and accepted. That a second
-  `--surveys` is refused, like any repeated option, is only tested.
+- No log is saved until each table in the options has been read. That a second `--surveys` is
+  refused, like any repeated option, is only tested.
 - `pack` never replaces a file that has anything in it and doesn't begin with `DCL1` or `DCL2`. That
   goes by a look just before the save, so it doesn't cover a file that another program writes in
   between. That logs and empty files are replaced, and what the refusal says, are only tested.
