@@ -885,3 +885,103 @@ test "an export with three decimal places in every number packs" with scenarios 
     ]
   })
 }
+
+// A has a retest that was lost, and crosses the elevation 0. =B is named like a formula, and its
+// latest round is below a coarse limit, and is listed before the round that it replaces.
+const awkward_holes = holes_header + "A,12,-90,30\n=B,12,-30,10\n"
+const awkward_rocks = rocks_header + "A,0,30,andesite\nA,8,10,skarn\n"
+
+const awkward_samples = samples_header + """
+  =B,4,10,-3,10000,3
+  A,0,10,2000,,1
+  A,5,15,6000,,1
+  A,12,20,-1,,2
+  =B,0,10,4000,,2
+
+  """
+
+fn with_awkward_holes(scene: fn()) {
+  with_tables(awkward_holes, awkward_rocks, awkward_samples, "", scene)
+}
+
+test "a damaged log can be packed again" with scenarios {
+  with_awkward_holes(() => {
+    sound = saved_log()
+    write_file("log", "DCL1 and then damage\n")
+    expect run_command("grades log --height 10 --datum 2")
+      == refusal(1, "log: the log is damaged: its checksum is wrong")
+    expect run_command("pack holes rocks samples --out log") == CommandResult {}
+    expect saved_log() == sound
+  })
+}
+
+test "dump lists samples by hole, and adds no quotes or marks for a spreadsheet" with scenarios {
+  with_awkward_holes(() => {
+    expect run_command("dump log") == CommandResult {
+      stdout: samples_header + """
+        A,0.000,10.000,2000,,1
+        A,5.000,15.000,6000,,1
+        A,12.000,20.000,-1,,2
+        =B,4.000,10.000,-3,10000,3
+        =B,0.000,10.000,4000,,2
+
+        """,
+    }
+  })
+}
+
+test "pieces puts quotes around a row that has a minus sign or a formula" with scenarios {
+  with_awkward_holes(() => {
+    expect run_command("pieces log --height 10 --datum 2") == CommandResult {
+      stdout: """
+        hole,from_m,to_m,level_m,rock,sample,round,status,cu_ppm,limit_ppm
+        A,0.000,5.000,2.000,andesite,1,1,measured,2000,
+        A,5.000,8.000,2.000,andesite,2,1,measured,6000,
+        A,8.000,10.000,2.000,skarn,2,1,measured,6000,
+        "A","10.000","15.000","-8.000","andesite","2","1","measured","6000",""
+        "A","15.000","20.000","-8.000","andesite","3","2","lost","",""
+        "A","20.000","30.000","-18.000","andesite","","","untested","",""
+        "'=B","0.000","4.000","2.000","","2","2","measured","4000",""
+        "'=B","4.000","10.000","2.000","","1","3","below_limit","","10000"
+
+        """,
+    }
+  })
+}
+
+test "grades puts quotes around a row that has a minus sign" with scenarios {
+  with_awkward_holes(() => {
+    expect run_command("grades log --height 10 --datum 2 --cutoff 0.5") == CommandResult {
+      stdout: """
+        level_m,{grade_columns},class
+        2.000,0.4300,100.0,20.000,14.000,6.000,0.000,0.000,waste
+        "-8.000","0.6000","50.0","10.000","5.000","0.000","5.000","0.000","ore"
+        "-18.000","","0.0","10.000","0.000","0.000","0.000","10.000",""
+
+        """,
+    }
+  })
+}
+
+test "a flag can't be given twice" with scenarios {
+  with_awkward_holes(() => {
+    expect_repeat_to_be_refused("grades log --height 10 --datum 2 --by-hole --by-hole", "--by-hole")
+  })
+}
+
+test "a table that's bad or missing is reported before anything about --out" with scenarios {
+  with_awkward_holes(() => {
+    before = saved_log()
+    write_file("odd", samples_header + "A,0,10,2000,,1\nA,10,20,-99,,1\n")
+    for out in ["samples", "holes", "log"] {
+      expect run_command("pack holes rocks odd --out {out}") == refusal(
+        1,
+        "odd: line 3: the only codes are -1 (lost), -2 (untested) and -3 (below the limit)",
+      )
+      expect run_command("pack holes rocks gone --out {out}")
+        == refusal(2, "gone: no such file or folder")
+    }
+
+    expect saved_log() == before and scenarios.read_file("samples") == awkward_samples
+  })
+}

@@ -558,3 +558,15 @@ test "a line of commas in a note isn't a row" {
 
 // Only rows after the header are passed over.
 expect complaint_about_samples(",,,,,\n" + samples_header) == "there's no column named hole"
+
+test "of two mistakes in a hole's row, the one that's checked first is reported" {
+  long = "A".repeat(256)
+  for (rows, complaint) in [
+    ("A,0,0,1\nA,0,45,1", "line 3: {Problem.repeated_name.message}"),
+    ("{long},0,45,1", "line 2: {Problem.upward.message}"),
+    ("{long},0,-600,1", "line 2: {Problem.long_name.message}"),
+    ("A,0,-91,0", "line 2: {Problem.bad_dip.message}"),
+  ] {
+    expect complaint_about_holes(rows) == complaint
+  }
+}
