@@ -1,6 +1,6 @@
 // Compares what the old reader and the new one found in the same log, record by record.
+import ./printing
 import ./raw
-import ./tables
 
 pub type Reading = read(List<raw.Hole>) | refused(raw.Damage)
 
@@ -35,7 +35,8 @@ pub fn summary(reading: Reading) -> Text {
 }
 
 fn hole_differences(c_holes: [raw.Hole], stet_holes: [raw.Hole]) -> List<Text> {
-  var lines = record_differences("hole", c_holes.map(head), stet_holes.map(head), tables.hole_cells)
+  var lines =
+    record_differences("hole", c_holes.map(head), stet_holes.map(head), printing.hole_cells)
   for at, in_c in c_holes {
     in_stet = stet_holes.get(at) else break  // The missing holes are listed above.
     place = "hole {at + 1}"
@@ -44,7 +45,7 @@ fn hole_differences(c_holes: [raw.Hole], stet_holes: [raw.Hole]) -> List<Text> {
         "{place}, rock",
         in_c.rocks,
         in_stet.rocks,
-        rock => tables.rock_cells(in_c, rock),
+        rock => printing.rock_cells(in_c, rock),
       )
     )
     lines.append(
@@ -52,7 +53,7 @@ fn hole_differences(c_holes: [raw.Hole], stet_holes: [raw.Hole]) -> List<Text> {
         "{place}, sample",
         in_c.samples,
         in_stet.samples,
-        sample => tables.sample_cells(in_c, sample),
+        sample => printing.sample_cells(in_c, sample),
       )
     )
     lines.append(
@@ -60,7 +61,7 @@ fn hole_differences(c_holes: [raw.Hole], stet_holes: [raw.Hole]) -> List<Text> {
         "{place}, survey",
         in_c.surveys,
         in_stet.surveys,
-        survey => tables.survey_cells(in_c, survey),
+        survey => printing.survey_cells(in_c, survey),
       )
     )
   }

@@ -8,6 +8,7 @@ import ./holes { Hole }
 import ./legacy { Legacy }
 import ./levels { Pit }
 import ./pieces
+import ./printing
 import ./raw
 import ./reader
 import ./reports
@@ -278,7 +279,7 @@ fn print_trace(file: cli.File) {
 fn run(command: Command) {
   match command {
     :pack(options) => pack(options)
-    :dump(log, options) => print(tables.write(read_log(log), options.table))
+    :dump(log, options) => print(printing.table_text(read_log(log), options.table))
     :compare(log) => compare(log)
     :pieces(log, options) => print_pieces(log, options)
     :grades(log, options) => print_grades(log, options)

@@ -4,8 +4,8 @@ import ./grades { Grouping }
 import ./holes { Copper, Hole }
 import ./levels { Pit }
 import ./pieces
+import ./printing { meters }
 import ./stations
-import ./tables { meters }
 import ./tallies { Tally }
 
 // Each report passes a row to `add` as it's made, since small steps can make them very long.

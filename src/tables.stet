@@ -1,11 +1,10 @@
 // A log as the CSV tables that geologists keep: its holes, rocks, samples and surveys.
 import csv
 import ./holes { Hole, Problem }
-import ./names
 import ./raw
 
 pub type Meters = Decimal(3)  // So its units are millimeters.
-type Degrees = Decimal(2)
+pub type Degrees = Decimal(2)
 
 // This isn't an integer type, for which csv refuses 450.000 in case the point marks thousands.
 type Whole = Decimal(0)
@@ -37,6 +36,17 @@ HoleRow is csv.Csv
 RockRow is csv.Csv
 SampleRow is csv.Csv
 SurveyRow is csv.Csv
+
+pub type Table = holes | rocks | samples | surveys
+
+pub fn Table.columns(self) -> List<Text> {
+  match self {
+    :holes => csv.column_names<HoleRow>()
+    :rocks => csv.column_names<RockRow>()
+    :samples => csv.column_names<SampleRow>()
+    :surveys => csv.column_names<SurveyRow>()
+  }
+}
 
 // Says what's wrong, and on which line.
 pub data BadTable { message: Text }
@@ -216,53 +226,3 @@ table place_after(place: Place, byte: u8) -> Place {
   _             | ',' or '\n' => :cell_start
   _             | _           => :unquoted
 }
-
-pub type Table = holes | rocks | samples | surveys
-
-// Writes one table of a log as it's stored, in the form that a Draft reads.
-pub fn write(log: [raw.Hole], table: Table) -> Text {
-  var out = csv.Writer.for_programs(',', line_ending: :lf)
-  out.write_row(match table {
-    :holes => csv.column_names<HoleRow>()
-    :rocks => csv.column_names<RockRow>()
-    :samples => csv.column_names<SampleRow>()
-    :surveys => csv.column_names<SurveyRow>()
-  })
-
-  for hole in log {
-    match table {
-      :holes => out.write_row(hole_cells(hole))
-      :rocks => for rock in hole.rocks { out.write_row(rock_cells(hole, rock)) }
-      :samples => for sample in hole.samples { out.write_row(sample_cells(hole, sample)) }
-      :surveys => for survey in hole.surveys { out.write_row(survey_cells(hole, survey)) }
-    }
-  }
-
-  out.take_text()
-}
-
-pub fn hole_cells(hole: raw.Hole) -> List<Text> {
-  [names.show(hole.name), meters(hole.collar), Degrees.units(hole.dip).text(), meters(hole.length)]
-}
-
-pub fn rock_cells(hole: raw.Hole, rock: raw.Rock) -> List<Text> {
-  [names.show(hole.name), meters(rock.from), meters(rock.to), names.show(rock.name)]
-}
-
-pub fn sample_cells(hole: raw.Hole, sample: raw.Sample) -> List<Text> {
-  limit = if sample.limit == 0 { "" } else { "{sample.limit}" }
-  [
-    names.show(hole.name),
-    meters(sample.from),
-    meters(sample.to),
-    "{sample.copper}",
-    limit,
-    "{sample.round}",
-  ]
-}
-
-pub fn survey_cells(hole: raw.Hole, survey: raw.Survey) -> List<Text> {
-  [names.show(hole.name), meters(survey.depth), Degrees.units(survey.dip).text()]
-}
-
-pub fn meters(millimeters: Int) -> Text { Meters.units(millimeters).text() }

@@ -1,4 +1,5 @@
-import ./examples { small_holes, surveyed_holes }
+import ./examples { small_holes }
+import ./printing { table_text }
 
 const holes_header = "hole,collar_m,dip_deg,length_m\n"
 const samples_header = "hole,from_m,to_m,cu_ppm,limit_ppm,round\n"
@@ -56,10 +57,10 @@ fn made_valid(hole: raw.Hole, at: Size) -> raw.Hole {
 test "a valid log's tables read back as the same log" (generated: List<raw.Hole>) {
   log = List.filled_by(generated.size, at => made_valid(generated[at], at))
   var draft = Draft(allow_upward: true)
-  draft.add_holes(write(log, :holes))
-  draft.add_rocks(write(log, :rocks))
-  draft.add_samples(write(log, :samples))
-  draft.add_surveys(write(log, :surveys))
+  draft.add_holes(table_text(log, :holes))
+  draft.add_rocks(table_text(log, :rocks))
+  draft.add_samples(table_text(log, :samples))
+  draft.add_surveys(table_text(log, :surveys))
   expect draft.finish() == log
 }
 
@@ -192,12 +193,6 @@ test "a survey's dip is judged like a hole's, even if a later row replaces it" {
     == complaint_about_holes("A,0,{dip},1", allow_upward)
 }
 
-test "a record that makes no sense is still written, and can't control the terminal" {
-  rock = raw.Rock { from: 9, to: 2, name: concat(["a,\x1b", [0xff]]) }
-  expect write([raw.Hole { ..small_holes()[0], rocks: [rock] }], :rocks)
-    == "hole,from_m,to_m,rock\nA1,0.009,0.002,\"a,\\x1B\\xFF\"\n"
-}
-
 test "two ditto marks don't hide the row between them" {
   table = """
     hole,from_m,to_m,cu_ppm,limit_ppm,round,notes
@@ -227,7 +222,7 @@ fn sound_row(table: Table, hole: Str) -> List<Text> {
   }
 }
 
-fn header_of(table: Table) -> List<Text> { csv.rows(write([], table), ',')[0] }
+fn header_of(table: Table) -> List<Text> { csv.rows(table_text([], table), ',')[0] }
 
 // Reads one table. Unless it's the table of holes, its holes are those named.
 fn log_from(
@@ -448,42 +443,6 @@ test "spaces around a cell are ignored, even if it's in quotes" {
   padded = rows.map(cells => cells.map(cell => "{before}\"{cell}\"{after}"))
   expect log_from(:rocks, start + lines_of(padded), ["A"])[0].rocks
     == [raw.Rock { from: 0, to: 1500, name: copy "grey, hard".bytes }]
-}
-
-// Parts of a stored name: whether each is printable, and how it's written in a name that isn't. No
-// two of them join to make a character.
-table Part  | bytes: [u8]  | is_printable: Bool | escaped: Str {
-  digit     | "1"          | true               | "1"
-  edges     | " ~"         | true               | " ~"
-  marks     | `",`         | true               | `",`
-  backslash | `\`          | true               | `\x5C`
-  spelled   | `\xC4`       | true               | `\x5CxC4`
-  accented  | "Ä"          | true               | `\xC3\x84`
-  no_break  | "\u{a0}"     | true               | `\xC2\xA0`
-  stand_in  | "\u{fffd}"   | true               | `\xEF\xBF\xBD`
-  latin1    | [0xc4]       | false              | `\xC4`
-  cut_off   | [0xe2, 0x82] | false              | `\xE2\x82`
-  zero      | [0]          | false              | `\x00`
-  breaks    | "\t\r\n"     | false              | `\x09\x0D\x0A`
-  low       | [0x1f]       | false              | `\x1F`
-  delete    | [0x7f]       | false              | `\x7F`
-  next_line | "\u{85}"     | false              | `\xC2\x85`
-  direction | "\u{202e}"   | false              | `\xE2\x80\xAE`
-}
-
-type Parts = List<Part> where it.size <= 5
-
-test "every table writes a name as it is if it's printable, and escapes it if not" (parts: Parts) {
-  name = parts.flat_map(part => copy part.bytes)
-  expected = if parts.all(part => part.is_printable) {
-    name.utf8_lossy()
-  } else {
-    parts.map(part => part.escaped).join("")
-  }
-
-  log = [raw.Hole { ..surveyed_holes()[0], name, rocks: [raw.Rock { from: 0, to: 1, name }] }]
-  for table in Table.all { expect csv.rows(write(log, table), ',')[1][0] == expected }
-  expect csv.rows(write(log, :rocks), ',')[1][3] == expected
 }
 
 // Cells with nothing in them, as they're written in a table.
