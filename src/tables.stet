@@ -71,7 +71,7 @@ pub fn Draft.new(allow_upward: Bool, allow_line_breaks: Bool = false) -> Draft {
 }
 
 pub fn Draft.add_holes(edit self, table: Str) {
-  each_row<HoleRow>(table, @allow_line_breaks, row => {
+  add_rows<HoleRow>(table, @allow_line_breaks, row => {
     if @by_name.has(row.hole) { fail Problem.repeated_name }
     if row.dip_deg > 0 and not @allow_upward { fail Problem.upward }
     stored = raw.Hole {
@@ -87,7 +87,7 @@ pub fn Draft.add_holes(edit self, table: Str) {
 }
 
 pub fn Draft.add_rocks(edit self, table: Str) {
-  each_row<RockRow>(table, @allow_line_breaks, row => {
+  add_rows<RockRow>(table, @allow_line_breaks, row => {
     edit entry = @by_name.get(row.hole) else fail Problem.unknown_hole
     rock = raw.Rock { from: row.from_m.units, to: row.to_m.units, name: to_name(row.rock) }
     entry.checked.add_rock(rock)
@@ -96,7 +96,7 @@ pub fn Draft.add_rocks(edit self, table: Str) {
 }
 
 pub fn Draft.add_samples(edit self, table: Str) {
-  each_row<SampleRow>(table, @allow_line_breaks, row => {
+  add_rows<SampleRow>(table, @allow_line_breaks, row => {
     edit entry = @by_name.get(row.hole) else fail Problem.unknown_hole
     sample = raw.Sample {
       from: row.from_m.units,
@@ -112,7 +112,7 @@ pub fn Draft.add_samples(edit self, table: Str) {
 }
 
 pub fn Draft.add_surveys(edit self, table: Str) {
-  each_row<SurveyRow>(table, @allow_line_breaks, row => {
+  add_rows<SurveyRow>(table, @allow_line_breaks, row => {
     edit entry = @by_name.get(row.hole) else fail Problem.unknown_hole
     if row.dip_deg > 0 and not @allow_upward { fail Problem.upward }
     survey = raw.Survey {
@@ -138,39 +138,59 @@ fn to_name(text: Str) -> raw.Name {
   copy text.bytes
 }
 
+// Passes each row to `add`, and reports a problem with it by its line.
+fn add_rows<Row: csv.Csv + Owned>(table: Str, allow_line_breaks: Bool, add: fn(Row) fails Problem) {
+  each_row<Row>(table, allow_line_breaks, (row, line) => {
+    add(row) catch problem { fail on_line(line, problem.message) }
+  })
+}
+
+fn on_line(line: Int, message: Str) -> BadTable { BadTable { message: "line {line}: {message}" } }
+
+// Passes each row that has anything in it to `handle`, with the line on which it begins.
 fn each_row<Row: csv.Csv + Owned>(
   table: Str,
   allow_line_breaks: Bool,
-  handle: fn(Row) fails Problem,
+  handle: fn(Row, Int) fails BadTable,
 ) {
-  columns = csv.column_names<Row>()
   strict = csv.repair(table, ',', csv.Leniency { trim_around_quotes: true })
-  if not allow_line_breaks and first_broken_cell(strict) is some(line) {
-    fail BadTable { message: "line {line}: {broken_cell_message}" }
+
+  // This comes first, since a stray quote makes whatever follows it look wrong.
+  if not allow_line_breaks { refuse_line_breaks(strict) }
+
+  columns = csv.column_names<Row>()
+  {
+    text = tidied(strict, columns)
+    var rows = reader_of(text, columns)
+    while rows.next() { handle(decode<Row>(rows), rows.line) }
+  } catch csv.ParseError(e) {
+    fail BadTable { message: "{e}" }
   }
+}
 
-  text = tidied(strict, columns) catch e { fail BadTable { message: "{e}" } }
-  var rows = csv.named_reader(text, ',') catch e { fail BadTable { message: "{e}" } }
-  rows.rename_columns(column_name) catch e { fail BadTable { message: "{e}" } }
-
-  // Checking here also refuses an empty file, or the wrong table with no rows.
+// Reads the header, which has to have each of `columns`. That also refuses an empty file, or the
+// wrong table with no rows.
+fn reader_of(text: Str, columns: [Text]) -> csv.Reader {
+  var rows = csv.named_reader(text, ',')
+  rows.rename_columns(column_name)
   for column in columns {
     if not rows.names.has(column) {
       fail BadTable { message: "there's no column named {column}" }
     }
   }
 
-  while rows.next() catch e { fail BadTable { message: "{e}" } } {
-    row = rows.decode<Row>(csv.RecordOptions { trim_cells: true }) catch e {
-      // csv words its complaint about a Whole as it does for any other Decimal.
-      message = "{e}".replace("a number with at most 0 decimal places", "a whole number")
-      fail BadTable { message }
-    }
+  rows
+}
 
-    handle(row) catch problem {
-      fail BadTable { message: "line {rows.line}: {problem.message}" }
-    }
+fn decode<Row: csv.Csv + Owned>(rows: csv.Reader) -> Row {
+  rows.decode<Row>(csv.RecordOptions { trim_cells: true }) catch e {
+    fail BadTable { message: in_plain_words("{e}") }
   }
+}
+
+// csv words its complaint about a Decimal(0) as it does for any other Decimal.
+fn in_plain_words(complaint: Str) -> Text {
+  complaint.replace("a number with at most 0 decimal places", "a whole number")
 }
 
 fn column_name(heading: Str) -> Text { heading.trim().lower_ascii() }
@@ -202,6 +222,10 @@ fn tidied(table: Str, columns: [Text]) -> Text {
 }
 
 const broken_cell_message = "a quote isn't closed before a line break (look for a stray quote, or give --allow-line-breaks if the cell really has several lines)"
+
+fn refuse_line_breaks(table: Str) {
+  if first_broken_cell(table) is some(line) { fail on_line(line, broken_cell_message) }
+}
 
 // Returns the line on which the first quoted cell with an LF or a CR begins. This doesn't use a
 // csv.Reader, because the rows that a stray quote runs into often aren't valid CSV.
