@@ -31,11 +31,8 @@ pub type Hole {
 
 pub table Problem | message: Str {
   bad_name        | "a name has to be UTF-8 text, not blank and without control characters"
-  long_name       | "a name has to fit in 255 bytes"
-  unknown_hole    | "the table of holes has no hole by that name"
   repeated_name   | "an earlier hole has the same name"
   bad_dip         | "the dip has to be from -90 to 90 degrees"
-  upward          | "down has to be negative, so a dip above 0 needs --allow-upward (for a hole that really goes up)"
   no_length       | "the hole has no length"
   backward        | "the interval has to end deeper than it starts"
   past_the_end    | "the interval goes past the end of the hole"

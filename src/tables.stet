@@ -1,6 +1,6 @@
 // A log as the CSV tables that geologists keep: its holes, rocks, samples and surveys.
 import csv
-import ./holes { Hole, Problem }
+import ./holes { Hole }
 import ./raw
 
 pub type Meters = Decimal(3)  // So its units are millimeters.
@@ -51,6 +51,13 @@ pub fn Table.columns(self) -> List<Text> {
 // Says what's wrong, and on which line.
 pub data BadTable { message: Text }
 
+// What can be wrong with a row, besides the `holes.Problem`s that a record of a log can have too.
+table RowProblem | message: Str {
+  long_name      | "a name has to fit in 255 bytes"
+  unknown_hole   | "the table of holes has no hole by that name"
+  upward         | "down has to be negative, so a dip above 0 needs --allow-upward (for a hole that really goes up)"
+}
+
 type Entry { stored: raw.Hole, checked: Hole }
 
 // Collects rows into a log. Each row is checked as it's added, so that a mistake is reported by its
@@ -72,12 +79,12 @@ pub fn Draft.new(allow_upward: Bool, allow_line_breaks: Bool = false) -> Draft {
 
 pub fn Draft.add_holes(edit self, table: Str) {
   add_rows<HoleRow>(table, @allow_line_breaks, row => {
-    if @by_name.has(row.hole) { fail Problem.repeated_name }
-    if row.dip_deg > 0 and not @allow_upward { fail Problem.upward }
+    if @by_name.has(row.hole) { fail holes.Problem.repeated_name }
+    check_direction(row.dip_deg, @allow_upward)
     stored = raw.Hole {
       name: to_name(row.hole),
       collar: i32(row.collar_m.units),
-      dip: i16.of(row.dip_deg.units) else fail Problem.bad_dip,
+      dip: to_dip(row.dip_deg),
       length: row.length_m.units,
     }
 
@@ -88,7 +95,7 @@ pub fn Draft.add_holes(edit self, table: Str) {
 
 pub fn Draft.add_rocks(edit self, table: Str) {
   add_rows<RockRow>(table, @allow_line_breaks, row => {
-    edit entry = @by_name.get(row.hole) else fail Problem.unknown_hole
+    edit entry = @by_name.get(row.hole) else fail RowProblem.unknown_hole
     rock = raw.Rock { from: row.from_m.units, to: row.to_m.units, name: to_name(row.rock) }
     entry.checked.add_rock(rock)
     entry.stored.rocks.push(rock)
@@ -97,7 +104,7 @@ pub fn Draft.add_rocks(edit self, table: Str) {
 
 pub fn Draft.add_samples(edit self, table: Str) {
   add_rows<SampleRow>(table, @allow_line_breaks, row => {
-    edit entry = @by_name.get(row.hole) else fail Problem.unknown_hole
+    edit entry = @by_name.get(row.hole) else fail RowProblem.unknown_hole
     sample = raw.Sample {
       from: row.from_m.units,
       to: row.to_m.units,
@@ -113,13 +120,9 @@ pub fn Draft.add_samples(edit self, table: Str) {
 
 pub fn Draft.add_surveys(edit self, table: Str) {
   add_rows<SurveyRow>(table, @allow_line_breaks, row => {
-    edit entry = @by_name.get(row.hole) else fail Problem.unknown_hole
-    if row.dip_deg > 0 and not @allow_upward { fail Problem.upward }
-    survey = raw.Survey {
-      depth: row.depth_m.units,
-      dip: i16.of(row.dip_deg.units) else fail Problem.bad_dip,
-    }
-
+    edit entry = @by_name.get(row.hole) else fail RowProblem.unknown_hole
+    check_direction(row.dip_deg, @allow_upward)
+    survey = raw.Survey { depth: row.depth_m.units, dip: to_dip(row.dip_deg) }
     entry.checked.add_survey(survey)
     entry.stored.surveys.push(survey)
   })
@@ -133,15 +136,31 @@ pub fn Draft.finish(self) -> List<raw.Hole> {
   @by_name.map((_, entry) => entry.stored)
 }
 
+fn check_direction(dip: Degrees, allow_upward: Bool) {
+  if dip > 0 and not allow_upward { fail RowProblem.upward }
+}
+
+// These two only fit a value into its field. Whether it makes sense is for holes.stet to say.
+fn to_dip(dip: Degrees) -> i16 { i16.of(dip.units) else fail holes.Problem.bad_dip }
+
 fn to_name(text: Str) -> raw.Name {
-  if text.size > 255 { fail Problem.long_name }
+  if text.size > 255 { fail RowProblem.long_name }
   copy text.bytes
 }
 
 // Passes each row to `add`, and reports a problem with it by its line.
-fn add_rows<Row: csv.Csv + Owned>(table: Str, allow_line_breaks: Bool, add: fn(Row) fails Problem) {
+fn add_rows<Row: csv.Csv + Owned>(
+  table: Str,
+  allow_line_breaks: Bool,
+  add: fn(Row) fails RowProblem | holes.Problem,
+) {
   each_row<Row>(table, allow_line_breaks, (row, line) => {
-    add(row) catch problem { fail on_line(line, problem.message) }
+    add(row) catch e {
+      match e {
+        RowProblem(problem) => fail on_line(line, problem.message)
+        holes.Problem(problem) => fail on_line(line, problem.message)
+      }
+    }
   })
 }
 

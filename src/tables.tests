@@ -100,7 +100,7 @@ test "a dip needs upward holes to be allowed exactly if it's above 0" {
   }
 
   for dip in ["0.01", "+45", "90", "90.01", "600"] {
-    expect complaint_about_holes("A,0,{dip},1") == "line 2: {Problem.upward.message}"
+    expect complaint_about_holes("A,0,{dip},1") == "line 2: {RowProblem.upward.message}"
   }
 }
 
@@ -323,7 +323,7 @@ test "if line breaks are allowed, a note of several lines may hold anything" {
 
 test "even then, a name can't have a line break, and a quote has to be closed" {
   name = each("\"a\nb\"", "\"a\rb\"", "\"a\n\"", "\"\r\na\"")
-  bad_name = "line 2: {Problem.bad_name.message}"
+  bad_name = "line 2: {holes.Problem.bad_name.message}"
   expect complaint_about(:holes, "{holes_header}{name},0,0,1", [], allow_line_breaks: true)
     == bad_name
   for (row, complaint) in [
@@ -521,10 +521,10 @@ expect complaint_about_samples(",,,,,\n" + samples_header) == "there's no column
 test "of two mistakes in a hole's row, the one that's checked first is reported" {
   long = "A".repeat(256)
   for (rows, complaint) in [
-    ("A,0,0,1\nA,0,45,1", "line 3: {Problem.repeated_name.message}"),
-    ("{long},0,45,1", "line 2: {Problem.upward.message}"),
-    ("{long},0,-600,1", "line 2: {Problem.long_name.message}"),
-    ("A,0,-91,0", "line 2: {Problem.bad_dip.message}"),
+    ("A,0,0,1\nA,0,45,1", "line 3: {holes.Problem.repeated_name.message}"),
+    ("{long},0,45,1", "line 2: {RowProblem.upward.message}"),
+    ("{long},0,-600,1", "line 2: {RowProblem.long_name.message}"),
+    ("A,0,-91,0", "line 2: {holes.Problem.bad_dip.message}"),
   ] {
     expect complaint_about_holes(rows) == complaint
   }
