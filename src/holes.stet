@@ -61,24 +61,42 @@ pub fn Hole.start(stored: raw.Hole) -> Hole {
 pub fn Hole.add_rock(edit self, stored: raw.Rock) {
   claim succeeds == is_valid_rock(stored, @length)
 
-  check_interval(stored.from, stored.to, @length)
-  @rocks.push(Rock { from: stored.from, to: stored.to, name: check_name(stored.name) })
+  @rocks.push(check_rock(stored, @length))
 }
 
 pub fn Hole.add_sample(edit self, stored: raw.Sample) {
   claim succeeds == is_valid_sample(stored, @length)
 
-  check_interval(stored.from, stored.to, @length)
-  copper = copper_of(stored)
-  @samples.push(Sample { from: stored.from, to: stored.to, copper, round: stored.round })
+  @samples.push(check_sample(stored, @length))
 }
 
 pub fn Hole.add_survey(edit self, stored: raw.Survey) {
   claim succeeds == is_valid_survey(stored, @length)
 
-  if stored.depth > @length { fail Problem.deep_survey }
+  @surveys.push(check_survey(stored, @length))
+}
+
+// These three check one record of a hole that has this length, and return what it means.
+pub fn check_rock(stored: raw.Rock, length: Depth) -> Rock {
+  claim succeeds == is_valid_rock(stored, length)
+
+  check_interval(stored.from, stored.to, length)
+  Rock { from: stored.from, to: stored.to, name: check_name(stored.name) }
+}
+
+pub fn check_sample(stored: raw.Sample, length: Depth) -> Sample {
+  claim succeeds == is_valid_sample(stored, length)
+
+  check_interval(stored.from, stored.to, length)
+  Sample { from: stored.from, to: stored.to, copper: copper_of(stored), round: stored.round }
+}
+
+pub fn check_survey(stored: raw.Survey, length: Depth) -> Survey {
+  claim succeeds == is_valid_survey(stored, length)
+
+  if stored.depth > length { fail Problem.deep_survey }
   dip = Dip.of(stored.dip) else fail Problem.bad_dip
-  @surveys.push(Survey { depth: stored.depth, dip })
+  Survey { depth: stored.depth, dip }
 }
 
 fn check_name(bytes: [u8]) -> Text {

@@ -58,16 +58,14 @@ table RowProblem | message: Str {
   upward         | "down has to be negative, so a dip above 0 needs --allow-upward (for a hole that really goes up)"
 }
 
-type Entry { stored: raw.Hole, checked: Hole }
-
 // Collects rows into a log. Each row is checked as it's added, so that a mistake is reported by its
-// line. Add the holes first.
-pub type Draft { allow_upward: Bool, allow_line_breaks: Bool, by_name: Map<Text, Entry> }
-  claim every name, entry in @by_name {
-    holes.is_valid_hole(entry.stored)
-      and entry.stored.name == name.bytes
-      and entry.stored.length == entry.checked.length
-      and (@allow_upward or holes.never_rises(entry.stored))
+// line. What a check returns isn't kept, since a log holds the numbers and not what they mean. Add
+// the holes first.
+pub type Draft { allow_upward: Bool, allow_line_breaks: Bool, by_name: Map<Text, raw.Hole> }
+  claim every name, hole in @by_name {
+    holes.is_valid_hole(hole)
+      and hole.name == name.bytes
+      and (@allow_upward or holes.never_rises(hole))
   }
 
 // Many mines write down as positive, and a table can't say which it means. So a dip above 0 is
@@ -81,30 +79,30 @@ pub fn Draft.add_holes(edit self, table: Str) {
   add_rows<HoleRow>(table, @allow_line_breaks, row => {
     if @by_name.has(row.hole) { fail holes.Problem.repeated_name }
     check_direction(row.dip_deg, @allow_upward)
-    stored = raw.Hole {
+    hole = raw.Hole {
       name: to_name(row.hole),
       collar: i32(row.collar_m.units),
       dip: to_dip(row.dip_deg),
       length: row.length_m.units,
     }
 
-    checked = Hole.start(stored)
-    @by_name[row.hole] = Entry { stored, checked }
+    _ = Hole.start(hole)
+    @by_name[row.hole] = hole
   })
 }
 
 pub fn Draft.add_rocks(edit self, table: Str) {
   add_rows<RockRow>(table, @allow_line_breaks, row => {
-    edit entry = @by_name.get(row.hole) else fail RowProblem.unknown_hole
+    edit hole = @by_name.get(row.hole) else fail RowProblem.unknown_hole
     rock = raw.Rock { from: row.from_m.units, to: row.to_m.units, name: to_name(row.rock) }
-    entry.checked.add_rock(rock)
-    entry.stored.rocks.push(rock)
+    _ = holes.check_rock(rock, hole.length)
+    hole.rocks.push(rock)
   })
 }
 
 pub fn Draft.add_samples(edit self, table: Str) {
   add_rows<SampleRow>(table, @allow_line_breaks, row => {
-    edit entry = @by_name.get(row.hole) else fail RowProblem.unknown_hole
+    edit hole = @by_name.get(row.hole) else fail RowProblem.unknown_hole
     sample = raw.Sample {
       from: row.from_m.units,
       to: row.to_m.units,
@@ -113,18 +111,18 @@ pub fn Draft.add_samples(edit self, table: Str) {
       round: u16(row.round.units),
     }
 
-    entry.checked.add_sample(sample)
-    entry.stored.samples.push(sample)
+    _ = holes.check_sample(sample, hole.length)
+    hole.samples.push(sample)
   })
 }
 
 pub fn Draft.add_surveys(edit self, table: Str) {
   add_rows<SurveyRow>(table, @allow_line_breaks, row => {
-    edit entry = @by_name.get(row.hole) else fail RowProblem.unknown_hole
+    edit hole = @by_name.get(row.hole) else fail RowProblem.unknown_hole
     check_direction(row.dip_deg, @allow_upward)
     survey = raw.Survey { depth: row.depth_m.units, dip: to_dip(row.dip_deg) }
-    entry.checked.add_survey(survey)
-    entry.stored.surveys.push(survey)
+    _ = holes.check_survey(survey, hole.length)
+    hole.surveys.push(survey)
   })
 }
 
@@ -133,7 +131,7 @@ pub fn Draft.finish(self) -> List<raw.Hole> {
   claim holes.is_valid_log(result)
   claim @allow_upward or every hole in result { holes.never_rises(hole) }
 
-  @by_name.map((_, entry) => entry.stored)
+  @by_name.values()
 }
 
 fn check_direction(dip: Degrees, allow_upward: Bool) {
