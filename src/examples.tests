@@ -1,6 +1,11 @@
-// Logs that several modules' tests use.
+// Logs and tables that several modules' tests use.
 import crc
 import ./raw
+
+pub const holes_header = "hole,collar_m,dip_deg,length_m\n"
+pub const rocks_header = "hole,from_m,to_m,rock\n"
+pub const samples_header = "hole,from_m,to_m,cu_ppm,limit_ppm,round\n"
+pub const surveys_header = "hole,depth_m,dip_deg\n"
 
 // One of each kind of record but a survey, with negative numbers wherever they're allowed.
 pub fn small_holes() -> List<raw.Hole> {

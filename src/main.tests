@@ -5,7 +5,7 @@ import system { FakeDisk, FakeEnv, FakeLog, FakeStdout }
 import server/scenarios {
   CommandResult, check_all_or_nothing, check_concurrent, main_host, run_command, write_file,
 }
-import ./examples
+import ./examples { holes_header, rocks_header, samples_header, surveys_header }
 import ./model
 
 const holes_table: Str = embed "../example/holes.csv"
@@ -250,23 +250,13 @@ test "pack, pieces and grades match a model that looks at each millimeter" (
 }
 
 test "a name that looks like a formula can't run in a spreadsheet" with scenarios {
-  hole_rows = "hole,collar_m,dip_deg,length_m\n=A1,0,0,1\n"
-  with_tables(
-    hole_rows,
-    "hole,from_m,to_m,rock",
-    "hole,from_m,to_m,cu_ppm,limit_ppm,round",
-    "",
-    () => {
-      expect run_command("pieces log --height 1").stdout.contains("'=A1")
-      expect run_command("grades log --height 1 --by-hole").stdout.contains("'=A1")
-      expect run_command("trace log").stdout.contains("'=A1")
-    },
-  )
+  hole_rows = holes_header + "=A1,0,0,1\n"
+  with_tables(hole_rows, rocks_header.trim(), samples_header.trim(), "", () => {
+    expect run_command("pieces log --height 1").stdout.contains("'=A1")
+    expect run_command("grades log --height 1 --by-hole").stdout.contains("'=A1")
+    expect run_command("trace log").stdout.contains("'=A1")
+  })
 }
-
-const holes_header = "hole,collar_m,dip_deg,length_m\n"
-const rocks_header = "hole,from_m,to_m,rock\n"
-const samples_header = "hole,from_m,to_m,cu_ppm,limit_ppm,round\n"
 
 fn write_tables(hole_rows: Str, rock_rows: Str, sample_rows: Str) {
   write_file("holes", hole_rows)
@@ -347,7 +337,7 @@ test "the Latin-1 names of an old log stay apart when it's dumped and packed aga
 test "a spreadsheet's empty rows are passed over in all three tables" with scenarios {
   hole_rows = holes_header + "A,1200,-90,30\n,,,\nB,1190,0,10\n,,,\r\n,,,\n"
   rock_rows =
-    "hole,from_m,to_m,rock,notes\n , ,\t,,\nA,0,10,Ä1,\n\"\",\"\",\" \",,\nA,10,30,qz\\py,\n   \n"
+    "{rocks_header.trim()},notes\n , ,\t,,\nA,0,10,Ä1,\n\"\",\"\",\" \",,\nA,10,30,qz\\py,\n   \n"
   sample_rows =
     samples_header + "A,0,15,2000,,1\n,,\nA,15,30,9000,,1\nB,0,10,4500,,1\n,,,,,,,,\n,,,,,"
   with_tables(hole_rows, rock_rows, sample_rows, "", () => {
@@ -364,7 +354,7 @@ test "a row with only a note is refused, and the empty rows above it count as li
     with scenarios {
   with_example(() => {
     write_tables(holes_header + "A,1200,-90,30\n", rocks_header, """
-      hole,from_m,to_m,cu_ppm,limit_ppm,round,notes
+      {samples_header.trim()},notes
       A,0,15,2000,,1,
       ,,,,,,
       ,,,,,,
@@ -377,8 +367,6 @@ test "a row with only a note is refused, and the empty rows above it count as li
     )
   })
 }
-
-const surveys_header = "hole,depth_m,dip_deg\n"
 
 // The tables and the figures in the tests that use this are the owner's.
 fn with_bent_holes(scene: fn()) {
@@ -435,8 +423,7 @@ test "a pack that's refused for its surveys changes no file" with scenarios {
 test "dump gives back every survey, and each hole's own dip" with scenarios {
   with_bent_holes(() => {
     expect run_command("dump log --table surveys") == CommandResult {
-      stdout: """
-        hole,depth_m,dip_deg
+      stdout: surveys_header + """
         A,40.000,-60.00
         A,20.000,-90.00
         A,40.000,-30.00
@@ -718,7 +705,7 @@ test "stray quotes that join rows are refused at their first line" with scenario
 }
 
 const noted_rocks = """
-  hole,from_m,to_m,rock,note
+  {rocks_header.trim()},note
   A,0,20,porphyry,"veins at 2, 4, 7, 9 m
   qz, py"
   A,20,30,andesite,

@@ -1,9 +1,9 @@
-import ./examples { small_holes, surveyed_holes }
+import ./examples { rocks_header, small_holes, surveyed_holes }
 
 test "a record that makes no sense is still written, and can't control the terminal" {
   rock = raw.Rock { from: 9, to: 2, name: concat(["a,\x1b", [0xff]]) }
   expect table_text([raw.Hole { ..small_holes()[0], rocks: [rock] }], :rocks)
-    == "hole,from_m,to_m,rock\nA1,0.009,0.002,\"a,\\x1B\\xFF\"\n"
+    == rocks_header + "A1,0.009,0.002,\"a,\\x1B\\xFF\"\n"
 }
 
 // Parts of a stored name: whether each is printable, and how it's written in a name that isn't. No

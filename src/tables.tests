@@ -1,14 +1,71 @@
-import ./examples { small_holes }
+import ./examples { holes_header, rocks_header, samples_header, small_holes, surveys_header }
 import ./printing { table_text }
-
-const holes_header = "hole,collar_m,dip_deg,length_m\n"
-const samples_header = "hole,from_m,to_m,cu_ppm,limit_ppm,round\n"
 
 fn draft_of(hole_rows: Str, allow_upward: Bool = false, allow_line_breaks: Bool = false) -> Draft {
   var draft = Draft(allow_upward, allow_line_breaks)
   draft.add_holes(holes_header + hole_rows)
   draft
 }
+
+// Reads one table. Unless it's the table of holes, its holes are those named, and are 10 m long.
+fn log_from(
+  table: Table,
+  text: Str,
+  names: [Text] = ["A"],
+  allow_upward: Bool = false,
+  allow_line_breaks: Bool = false,
+) -> List<raw.Hole> {
+  hole_rows = if table is :holes { "" } else { names.map(name => "{name},0,0,10\n").join("") }
+  var draft = draft_of(hole_rows, allow_upward, allow_line_breaks)
+  match table {
+    :holes => draft.add_holes(text)
+    :rocks => draft.add_rocks(text)
+    :samples => draft.add_samples(text)
+    :surveys => draft.add_surveys(text)
+  }
+
+  draft.finish()
+}
+
+// Returns why `log_from` refuses a table, or "accepted".
+fn complaint_about(
+  table: Table,
+  text: Str,
+  names: [Text] = ["A"],
+  allow_upward: Bool = false,
+  allow_line_breaks: Bool = false,
+) -> Text {
+  _ = log_from(table, text, names, allow_upward, allow_line_breaks) catch e { return e.message }
+  "accepted"
+}
+
+// The same, for rows under their table's usual header.
+fn complaint_about_rows(table: Table, rows: Str, allow_upward: Bool = false) -> Text {
+  complaint_about(table, header_line(table) + rows, allow_upward: allow_upward)
+}
+
+table header_line(table: Table) -> Str {
+  :holes   => holes_header
+  :rocks   => rocks_header
+  :samples => samples_header
+  :surveys => surveys_header
+}
+
+fn header_with_notes(table: Table) -> Text { "{header_line(table).trim()},notes\n" }
+
+fn header_of(table: Table) -> List<Text> { csv.rows(header_line(table), ',')[0] }
+
+// The cells of a row with nothing wrong in it, in the order of its table's header.
+fn sound_row(table: Table, hole: Str) -> List<Text> {
+  match table {
+    :holes => [hole, "-5.5", "-60", "10"]
+    :rocks => [hole, "0", "1.5", "skarn"]
+    :samples => [hole, "0", "1.5", "-1", "", "1"]
+    :surveys => [hole, "1.5", "-60"]
+  }
+}
+
+fn lines_of(rows: [List<Text>]) -> Text { rows.map(cells => cells.join(",")).join("\n") }
 
 test "rows become the records of a log" {
   var draft = draft_of("A1,-0.002,-90,197.121\n")
@@ -64,84 +121,81 @@ test "a valid log's tables read back as the same log" (generated: List<raw.Hole>
   expect draft.finish() == log
 }
 
-fn complaint_about_holes(rows: Str, allow_upward: Bool = false) -> Text {
-  _ = draft_of(rows, allow_upward) catch e { return e.message }
-  "accepted"
-}
+expect complaint_about_rows(:holes, "A,-2147483.648,90,16777.215", allow_upward: true) == "accepted"
 
-fn complaint_about_rock(row: Str) -> Text {
-  var draft = draft_of("A,100,-60,10\n")
-  draft.add_rocks("hole,from_m,to_m,rock\n" + row) catch e { return e.message }
-  "accepted"
-}
+expect complaint_about_rows(:holes, "A,0,0,1\nA,0,0,1")
+  == "line 3: an earlier hole has the same name"
 
-fn complaint_about_samples(table: Str) -> Text {
-  var draft = draft_of("A,100,-60,10\n")
-  draft.add_samples(table) catch e { return e.message }
-  "accepted"
-}
-
-fn complaint_about_sample(row: Str) -> Text { complaint_about_samples(samples_header + row) }
-
-expect complaint_about_holes("A,-2147483.648,90,16777.215", allow_upward: true) == "accepted"
-expect complaint_about_holes("A,0,0,1\nA,0,0,1") == "line 3: an earlier hole has the same name"
-expect complaint_about_holes("A,0,-600,1") == "line 2: the dip has to be from -90 to 90 degrees"
-expect complaint_about_holes("{"A".repeat(256)},0,0,1") == "line 2: a name has to fit in 255 bytes"
-expect complaint_about_holes("A,0,0,16777.216") == "length_m: must be 0 to 16777.215, on line 2"
-
-expect complaint_about_holes("A,0,90.01,1", allow_upward: true)
+expect complaint_about_rows(:holes, "A,0,-600,1")
   == "line 2: the dip has to be from -90 to 90 degrees"
 
-expect complaint_about_holes("{"A".repeat(255)},0,0,1") == "accepted"
+expect complaint_about_rows(:holes, "{"A".repeat(256)},0,0,1")
+  == "line 2: a name has to fit in 255 bytes"
+
+expect complaint_about_rows(:holes, "A,0,0,16777.216")
+  == "length_m: must be 0 to 16777.215, on line 2"
+
+expect complaint_about_rows(:holes, "A,0,90.01,1", allow_upward: true)
+  == "line 2: the dip has to be from -90 to 90 degrees"
+
+expect complaint_about_rows(:holes, "{"A".repeat(255)},0,0,1") == "accepted"
 
 test "a dip needs upward holes to be allowed exactly if it's above 0" {
   for dip in ["-90", "-0.01", "-0", "0", "+0.00"] {
-    expect complaint_about_holes("A,0,{dip},1") == "accepted"
+    expect complaint_about_rows(:holes, "A,0,{dip},1") == "accepted"
   }
 
   for dip in ["0.01", "+45", "90", "90.01", "600"] {
-    expect complaint_about_holes("A,0,{dip},1") == "line 2: {RowProblem.upward.message}"
+    expect complaint_about_rows(:holes, "A,0,{dip},1") == "line 2: {RowProblem.upward.message}"
   }
 }
 
-expect complaint_about_rock("a,0,1,skarn") == "line 2: the table of holes has no hole by that name"
+expect complaint_about_rows(:rocks, "a,0,1,skarn")
+  == "line 2: the table of holes has no hole by that name"
 
-expect complaint_about_rock("A,2,1,skarn")
+expect complaint_about_rows(:rocks, "A,2,1,skarn")
   == "line 2: the interval has to end deeper than it starts"
 
 // Of two columns with one name, neither is silently chosen.
-expect complaint_about_samples("hole,from_m,to_m,cu_ppm,limit_ppm,round,CU_PPM")
+expect complaint_about(:samples, "{samples_header.trim()},CU_PPM")
   == "two columns have the same name, on line 1"
 
-expect complaint_about_samples("") == "there's no column named hole"
+expect complaint_about(:samples, "") == "there's no column named hole"
 
-expect complaint_about_samples("hole,from_m,to_m,cu_ppm,limit_ppm")
+expect complaint_about(:samples, samples_header.trim_suffix(",round\n"))
   == "there's no column named round"
 
-expect complaint_about_sample("B,0,1,5,,1") == "line 2: the table of holes has no hole by that name"
+expect complaint_about_rows(:samples, "B,0,1,5,,1")
+  == "line 2: the table of holes has no hole by that name"
 
-expect complaint_about_sample("A,0,10.001,5,,1")
+expect complaint_about_rows(:samples, "A,0,10.001,5,,1")
   == "line 2: the interval goes past the end of the hole"
 
-expect complaint_about_sample("A,0,1")
+expect complaint_about_rows(:samples, "A,0,1")
   == "a row has a different number of cells than the header, on line 2"
 
 // A blank isn't taken for zero copper, and neither a depth nor a grade is rounded.
-expect complaint_about_sample("A,0,1,,,1")
+expect complaint_about_rows(:samples, "A,0,1,,,1")
   == "cu_ppm: is empty, but must be a whole number, on line 2"
 
-expect complaint_about_sample("A,0,1,0.45,,1") == "cu_ppm: must be a whole number, on line 2"
+expect complaint_about_rows(:samples, "A,0,1,0.45,,1")
+  == "cu_ppm: must be a whole number, on line 2"
 
-expect complaint_about_sample("A,0,1.0005,5,,1")
+expect complaint_about_rows(:samples, "A,0,1.0005,5,,1")
   == "to_m: must be a number with at most 3 decimal places, on line 2"
 
 // A number that doesn't fit its field is refused, and never wrapped.
-expect complaint_about_sample("A,0,1,4294967295.000,,1")
+expect complaint_about_rows(:samples, "A,0,1,4294967295.000,,1")
   == "cu_ppm: must be from -2147483648 to 2147483647, on line 2"
 
-expect complaint_about_sample("A,0,1,5,16777216,1") == "limit_ppm: must be 0 to 16777215, on line 2"
-expect complaint_about_sample("A,0,1,5,,65536") == "round: must be from 0 to 65535, on line 2"
-expect complaint_about_sample("A,0,1,5,,-1.000") == "round: must be from 0 to 65535, on line 2"
+expect complaint_about_rows(:samples, "A,0,1,5,16777216,1")
+  == "limit_ppm: must be 0 to 16777215, on line 2"
+
+expect complaint_about_rows(:samples, "A,0,1,5,,65536")
+  == "round: must be from 0 to 65535, on line 2"
+
+expect complaint_about_rows(:samples, "A,0,1,5,,-1.000")
+  == "round: must be from 0 to 65535, on line 2"
 
 test "zeros after the point never change a number, and a fraction is never a whole one" {
   zeros = "0".repeat(each(1, 2, 3, 4, 5, 6, 9, 40))
@@ -154,53 +208,52 @@ test "zeros after the point never change a number, and a fraction is never a who
     ["0", "1", "-2", "1", "1"],
     ["0", "1", "-3", "100", "1"],
   ] {
-    expected = log_from(:samples, "{samples_header}A,{cells.join(",")}", ["A"])
+    expected = log_from(:samples, "{samples_header}A,{cells.join(",")}")
     for at, column in header_of(:samples)[1..] {
       var row = cells.map(cell => copy cell)
       row[at] = "{cells[at]}.{zeros}"
-      expect log_from(:samples, "{samples_header}A,{row.join(",")}", ["A"]) == expected
+      expect log_from(:samples, "{samples_header}A,{row.join(",")}") == expected
       if column.ends_with("_m") { continue }
 
       for fraction in ["4.5{zeros}", "4.{zeros}1", "\"4,{zeros}\"", "4.{zeros}.{zeros}"] {
         row[at] = fraction
-        expect complaint_about_sample("A,{row.join(",")}")
+        expect complaint_about_rows(:samples, "A,{row.join(",")}")
           == "{column}: must be a whole number, on line 2"
       }
     }
   }
 }
 
-// The hole is 10 m long.
-fn complaint_about_surveys(rows: Str, allow_upward: Bool = false) -> Text {
-  var draft = draft_of("A,100,-60,10\n", allow_upward)
-  draft.add_surveys("hole,depth_m,dip_deg\n" + rows) catch e { return e.message }
-  "accepted"
-}
+expect complaint_about_rows(:surveys, "A,10,-90\nA,0,0\nA,10,-0") == "accepted"
+expect complaint_about_rows(:surveys, "A,5,90", allow_upward: true) == "accepted"
 
-expect complaint_about_surveys("A,10,-90\nA,0,0\nA,10,-0") == "accepted"
-expect complaint_about_surveys("A,5,90", allow_upward: true) == "accepted"
-expect complaint_about_surveys("A,10.001,-60") == "line 2: the survey is past the end of the hole"
-expect complaint_about_surveys("A,-0.001,-60") == "depth_m: must be 0 to 16777.215, on line 2"
-expect complaint_about_surveys("B,5,-60") == "line 2: the table of holes has no hole by that name"
+expect complaint_about_rows(:surveys, "A,10.001,-60")
+  == "line 2: the survey is past the end of the hole"
 
-expect complaint_about_surveys("A,5,-60.001")
+expect complaint_about_rows(:surveys, "A,-0.001,-60")
+  == "depth_m: must be 0 to 16777.215, on line 2"
+
+expect complaint_about_rows(:surveys, "B,5,-60")
+  == "line 2: the table of holes has no hole by that name"
+
+expect complaint_about_rows(:surveys, "A,5,-60.001")
   == "dip_deg: must be a number with at most 2 decimal places, on line 2"
 
 test "a survey's dip is judged like a hole's, even if a later row replaces it" {
   dip = each("-600", "-90.01", "-90", "-0", "+0.00", "0.01", "90", "90.01", "600", "", "down")
   allow_upward = each(false, true)
-  expect complaint_about_surveys("A,5,{dip}\nA,5,-60", allow_upward)
-    == complaint_about_holes("A,0,{dip},1", allow_upward)
+  expect complaint_about_rows(:surveys, "A,5,{dip}\nA,5,-60", allow_upward)
+    == complaint_about_rows(:holes, "A,0,{dip},1", allow_upward)
 }
 
 test "two ditto marks don't hide the row between them" {
   table = """
-    hole,from_m,to_m,cu_ppm,limit_ppm,round,notes
+    {samples_header.trim()},notes
     A,0,2,100,,1,oxide
     A,2,5,200,,1,"
     A,5,10,9000,,1,"
     """
-  expect complaint_about_samples(table) == "line 3: {broken_cell_message}"
+  expect complaint_about(:samples, table) == "line 3: {broken_cell_message}"
 }
 
 // Notes as they're typed by hand, with no thought for what a quote means in CSV.
@@ -211,49 +264,6 @@ table Typed | cell: Str {
   unclosed  | `"grey, hard`
   inches    | `vein 2"`
 }
-
-// The cells of each table's row, in the order of `csv.column_names`. Every hole is 10 m long.
-fn sound_row(table: Table, hole: Str) -> List<Text> {
-  match table {
-    :holes => [hole, "-5.5", "-60", "10"]
-    :rocks => [hole, "0", "1.5", "skarn"]
-    :samples => [hole, "0", "1.5", "-1", "", "1"]
-    :surveys => [hole, "1.5", "-60"]
-  }
-}
-
-fn header_of(table: Table) -> List<Text> { csv.rows(table_text([], table), ',')[0] }
-
-// Reads one table. Unless it's the table of holes, its holes are those named.
-fn log_from(
-  table: Table,
-  text: Str,
-  names: [Text],
-  allow_line_breaks: Bool = false,
-) -> List<raw.Hole> {
-  hole_rows = if table is :holes { "" } else { names.map(name => "{name},0,0,10\n").join("") }
-  var draft = draft_of(hole_rows, allow_line_breaks: allow_line_breaks)
-  match table {
-    :holes => draft.add_holes(text)
-    :rocks => draft.add_rocks(text)
-    :samples => draft.add_samples(text)
-    :surveys => draft.add_surveys(text)
-  }
-
-  draft.finish()
-}
-
-fn complaint_about(
-  table: Table,
-  text: Str,
-  names: [Text],
-  allow_line_breaks: Bool = false,
-) -> Text {
-  _ = log_from(table, text, names, allow_line_breaks) catch e { return e.message }
-  "accepted"
-}
-
-fn lines_of(rows: [List<Text>]) -> Text { rows.map(cells => cells.join(",")).join("\n") }
 
 test "whatever is typed in a column of notes, a table is read in full or refused" {
   table = each(Table.all)
@@ -317,21 +327,20 @@ test "if line breaks are allowed, a note of several lines may hold anything" {
     "\nA,5,10,9000,,1,",
     "grey\rhard",
   )
-  table = "hole,from_m,to_m,cu_ppm,limit_ppm,round,notes\nA,0,2,100,,1,\"{note}\"\nA,2,5,200,,1,\n"
-  expect log_from(:samples, table, ["A"], allow_line_breaks: true)[0].samples.size == 2
+  table = "{header_with_notes(:samples)}A,0,2,100,,1,\"{note}\"\nA,2,5,200,,1,\n"
+  expect log_from(:samples, table, allow_line_breaks: true)[0].samples.size == 2
 }
 
 test "even then, a name can't have a line break, and a quote has to be closed" {
   name = each("\"a\nb\"", "\"a\rb\"", "\"a\n\"", "\"\r\na\"")
   bad_name = "line 2: {holes.Problem.bad_name.message}"
-  expect complaint_about(:holes, "{holes_header}{name},0,0,1", [], allow_line_breaks: true)
-    == bad_name
+  expect complaint_about(:holes, "{holes_header}{name},0,0,1", allow_line_breaks: true) == bad_name
   for (row, complaint) in [
     ("A,0,1,{name},", bad_name),
     ("A,0,1,skarn,\"grey\nA,1,2,skarn,\n", "a quote isn't closed, on line 2"),
   ] {
-    text = "hole,from_m,to_m,rock,notes\n{row}"
-    expect complaint_about(:rocks, text, ["A"], allow_line_breaks: true) == complaint
+    text = "{header_with_notes(:rocks)}{row}"
+    expect complaint_about(:rocks, text, allow_line_breaks: true) == complaint
   }
 }
 
@@ -384,12 +393,13 @@ table Mark | text: Str {
 test "swallowed rows are noticed however their numbers and lines are written" {
   rows =
     each("A,.1,.5,skarn,\"\nA,1.,2.,skarn,\"", "A, +1, +2, skarn,\"\r\n\r\nA, +2, +3, skarn,\"\r\n")
-  expect log_from(:rocks, "hole,from_m,to_m,rock,notes\n{rows}", ["A"]) fails BadTable { .. }
+  expect log_from(:rocks, "{header_with_notes(:rocks)}{rows}") fails BadTable { .. }
 }
 
 // A lab often repeats a heading for each element.
-expect complaint_about_samples(
-  "hole,from_m,to_m,cu_ppm,method,au_ppm,method,limit_ppm,round\nA,0,1,5,ICP,0.2,FA,,1"
+expect complaint_about(
+  :samples,
+  "hole,from_m,to_m,cu_ppm,method,au_ppm,method,limit_ppm,round\nA,0,1,5,ICP,0.2,FA,,1",
 ) == "accepted"
 
 // Headings and cells that mean nothing to `pack`, as they're written in a table.
@@ -420,10 +430,11 @@ test "other columns change nothing, and a mistake is still given its line" (
 
   text = lines_of(rows)
   allow_line_breaks = text.lines().size > rows.size
-  expect log_from(table, text, ["A"], allow_line_breaks) == log_from(table, lines_of(plain), ["A"])
+  expect log_from(table, text, allow_line_breaks: allow_line_breaks)
+    == log_from(table, lines_of(plain))
 
   line = text.lines().size + 1
-  expect complaint_about(table, "{text}\nA", ["A"], allow_line_breaks)
+  expect complaint_about(table, "{text}\nA", allow_line_breaks: allow_line_breaks)
     == "a row has a different number of cells than the header, on line {line}"
 }
 
@@ -432,16 +443,16 @@ test "of two columns that are used and have one name, neither is chosen" {
   (header, row) = (header_of(table), sound_row(table, "A"))
   at = each(0..header.size)
   again = each(header[at], " {header[at].upper_ascii()}")
-  expect log_from(table, lines_of([header + [again], row + [row[at]]]), ["A"]) fails BadTable {
+  expect log_from(table, lines_of([header + [again], row + [row[at]]])) fails BadTable {
     message: "two columns have the same name, on line 1",
   }
 }
 
 test "spaces around a cell are ignored, even if it's in quotes" {
   (start, before, after) = (each("", "\u{feff}"), each("", " ", "\t "), each("", " ", "\t "))
-  rows = [["hole", "from_m", "to_m", "rock"], ["A", "0", "1.5", "grey, hard"]]
+  rows = [header_of(:rocks), ["A", "0", "1.5", "grey, hard"]]
   padded = rows.map(cells => cells.map(cell => "{before}\"{cell}\"{after}"))
-  expect log_from(:rocks, start + lines_of(padded), ["A"])[0].rocks
+  expect log_from(:rocks, start + lines_of(padded))[0].rocks
     == [raw.Rock { from: 0, to: 1500, name: copy "grey, hard".bytes }]
 }
 
@@ -473,12 +484,13 @@ test "empty rows change nothing, but count as lines" (
 
   text = lines_of(rows).replace("\n", ending.text())
   allow_line_breaks = note is :two_lines
-  expected = log_from(table, lines_of(plain), names, allow_line_breaks)
-  expect log_from(table, text, names, allow_line_breaks) == expected
-  expect log_from(table, text + ending.text(), names, allow_line_breaks) == expected
+  expected = log_from(table, lines_of(plain), names, allow_line_breaks: allow_line_breaks)
+  expect log_from(table, text, names, allow_line_breaks: allow_line_breaks) == expected
+  expect log_from(table, text + ending.text(), names, allow_line_breaks: allow_line_breaks)
+    == expected
 
   line = text.count("\n") + 2
-  expect complaint_about(table, "{text}\nA", names, allow_line_breaks)
+  expect complaint_about(table, "{text}\nA", names, allow_line_breaks: allow_line_breaks)
     == "a row has a different number of cells than the header, on line {line}"
 }
 
@@ -503,20 +515,21 @@ test "a row with anything in any cell is never passed over" {
         row[at] = anything
         text = lines_of([header, ["", ""], row])
         allow_line_breaks = anything.has('\n') or anything.has('\r')
-        expect complaint_about(table, text, ["A"], allow_line_breaks).ends_with("on line 3")
+        expect complaint_about(table, text, allow_line_breaks: allow_line_breaks)
+          .ends_with("on line 3")
       }
     }
   }
 }
 
 test "a line of commas in a note isn't a row" {
-  text = "hole,from_m,to_m,rock,notes\nA,0,1,skarn,\"grey\n,,\nhard\"\n,,\nA,2,1,skarn,\n"
-  expect complaint_about(:rocks, text, ["A"], allow_line_breaks: true)
+  text = "{header_with_notes(:rocks)}A,0,1,skarn,\"grey\n,,\nhard\"\n,,\nA,2,1,skarn,\n"
+  expect complaint_about(:rocks, text, allow_line_breaks: true)
     == "line 6: the interval has to end deeper than it starts"
 }
 
 // Only rows after the header are passed over.
-expect complaint_about_samples(",,,,,\n" + samples_header) == "there's no column named hole"
+expect complaint_about(:samples, ",,,,,\n" + samples_header) == "there's no column named hole"
 
 test "of two mistakes in a hole's row, the one that's checked first is reported" {
   long = "A".repeat(256)
@@ -526,6 +539,6 @@ test "of two mistakes in a hole's row, the one that's checked first is reported"
     ("{long},0,-600,1", "line 2: {RowProblem.long_name.message}"),
     ("A,0,-91,0", "line 2: {holes.Problem.bad_dip.message}"),
   ] {
-    expect complaint_about_holes(rows) == complaint
+    expect complaint_about_rows(:holes, rows) == complaint
   }
 }
