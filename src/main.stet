@@ -3,6 +3,8 @@ import cli
 import io
 import system
 import ./comparison { Reading }
+import ./csv_rows
+import ./drafts
 import ./grades { Grouping }
 import ./holes { Hole }
 import ./legacy { Legacy }
@@ -39,7 +41,7 @@ claim before grades.by_level(log, _, _) {
 
 // Nothing is saved but a log in which the new reader found just the records of the draft.
 claim before io.save(_, bytes, _) {
-  last tables.Draft.finish(_) returned stored
+  last drafts.Draft.finish(_) returned stored
     and last reader.read(log) returned found
     and log == bytes
     and found == stored
@@ -171,13 +173,13 @@ fn print_with(fill: fn(fn([u8]) fails io.Error) fails io.Error) {
   }
 }
 
-fn read_table(file: cli.File, add: fn(Str) fails tables.BadTable) {
+fn read_table(file: cli.File, add: fn(Str) fails csv_rows.BadTable) {
   text = read_file(file).into_text() else fail bad_input(file, "this isn't UTF-8 text")
   add(text) catch e { fail bad_input(file, e.message) }
 }
 
 fn pack(options: Pack) {
-  var draft = tables.Draft(options.allow_upward, options.allow_line_breaks)
+  var draft = drafts.Draft(options.allow_upward, options.allow_line_breaks)
   read_table(options.holes, table => draft.add_holes(table))
   read_table(options.rocks, table => draft.add_rocks(table))
   read_table(options.samples, table => draft.add_samples(table))
