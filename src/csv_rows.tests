@@ -7,154 +7,30 @@ import ./holes
 import ./raw
 import ./tables { Table }
 
-test "two ditto marks don't hide the row between them" {
-  table = """
-    {samples_header.trim()},notes
-    A,0,2,100,,1,oxide
-    A,2,5,200,,1,"
-    A,5,10,9000,,1,"
-    """
-  expect complaint_about(:samples, table) == "line 3: {broken_cell_message}"
-}
+fn lines_of(rows: [List<Text>]) -> Text { rows.map(cells => cells.join(",")).join("\n") }
 
-// Notes as they're typed by hand, with no thought for what a quote means in CSV.
-table Typed | cell: Str {
-  plain     | "oxide"
-  ditto     | `"`
-  spaced    | ` " `
-  unclosed  | `"grey, hard`
-  inches    | `vein 2"`
-}
+// ---- Columns and cells ----
 
-test "whatever is typed in a column of notes, a table is read in full or refused" {
+expect complaint_about(:samples, "") == "there's no column named hole"
+
+expect complaint_about(:samples, samples_header.trim_suffix(",round\n"))
+  == "there's no column named round"
+
+expect complaint_about_rows(:samples, "A,0,1")
+  == "a row has a different number of cells than the header, on line 2"
+
+// Of two columns with one name, neither is silently chosen.
+expect complaint_about(:samples, "{samples_header.trim()},CU_PPM")
+  == "two columns have the same name, on line 1"
+
+test "of two columns that are used and have one name, neither is chosen" {
   table = each(Table.all)
-  names: List<Text> = ["A", "B", "C"]
-  rows = [header_of(table)] + names.map(name => sound_row(table, name))
-  column = each(0..=rows[0].size)
-
-  var noted = copy rows
-  for edit cells in noted { cells.insert(column, each(Typed.all).cell) }
-  log = log_from(table, lines_of(noted), names) catch BadTable(_) { return }
-  expect log == log_from(table, lines_of(rows), names)
-}
-
-// One line of a table. Its notes repeat to fill their columns, and it may leave off its last cell.
-data TypedLine { notes: Notes, is_short: Bool }
-type Notes = List<Typed> where 1 <= it.size <= 2
-type NoteColumns = List<u8> where 1 <= it.size <= 5
-type TypedLines = List<TypedLine> where 2 <= it.size <= 5
-
-fn record_count(table: Table, log: [raw.Hole]) -> Int {
-  log.sum(hole => match table {
-    :holes => 1
-    :rocks => hole.rocks.size
-    :samples => hole.samples.size
-    :surveys => hole.surveys.size
-  })
-}
-
-test "each line after the header becomes exactly one record, or its table is refused" (
-  table: Table,
-  columns: NoteColumns,
-  lines: TypedLines,
-  ending: csv.LineEnding,
-) {
-  names = List.filled_by(lines.size - 1, at => "H{at}")
-  var rows = [header_of(table)] + names.map(name => sound_row(table, name))
-  for at, edit cells in rows {
-    line = lines[at]
-    for nth, column in columns {
-      cells.insert(cells.size - column % (cells.size + 1), line.notes[nth % line.notes.size].cell)
-    }
-
-    if line.is_short { cells.truncate(cells.size - 1) }
+  (header, row) = (header_of(table), sound_row(table, "A"))
+  at = each(0..header.size)
+  again = each(header[at], " {header[at].upper_ascii()}")
+  expect log_from(table, lines_of([header + [again], row + [row[at]]])) fails BadTable {
+    message: "two columns have the same name, on line 1",
   }
-
-  log = log_from(table, lines_of(rows).replace("\n", ending.text()), names) catch BadTable(_) {
-    expect lines.any(line => line.is_short or line.notes.any(note => note != :plain))
-    return
-  }
-
-  expect record_count(table, log) == names.size
-}
-
-test "if line breaks are allowed, a note of several lines may hold anything" {
-  note = each(
-    "grey\nhard",
-    "qz, py, cpy, bn,\nmo, cc, cv, 2 veins, 5",
-    "veins at\r\n3, 5, 7",
-    "1, 2, 3, 4, 5, 6, 7, 8",
-    "veins at 2, 4, 7, 9 m\nqz, py, cpy, bn",
-    "\nA,5,10,9000,,1,",
-    "grey\rhard",
-  )
-  table = "{header_with_notes(:samples)}A,0,2,100,,1,\"{note}\"\nA,2,5,200,,1,\n"
-  expect log_from(:samples, table, allow_line_breaks: true)[0].samples.size == 2
-}
-
-test "even then, a name can't have a line break, and a quote has to be closed" {
-  name = each("\"a\nb\"", "\"a\rb\"", "\"a\n\"", "\"\r\na\"")
-  bad_name = "line 2: {holes.Problem.bad_name.message}"
-  expect complaint_about(:holes, "{holes_header}{name},0,0,1", allow_line_breaks: true) == bad_name
-  for (row, complaint) in [
-    ("A,0,1,{name},", bad_name),
-    ("A,0,1,skarn,\"grey\nA,1,2,skarn,\n", "a quote isn't closed, on line 2"),
-  ] {
-    text = "{header_with_notes(:rocks)}{row}"
-    expect complaint_about(:rocks, text, allow_line_breaks: true) == complaint
-  }
-}
-
-test "the first line break in quotes is reported by its cell's line, whatever else is wrong" {
-  table = each(Table.all)
-  (start, ending) = (each("", "\u{feff}"), each("\n", "\r\n"))
-  header = header_of(table) + ["notes"]
-  for broken in ["\"a\nb\"", "\"\r\"", " \"2\"\",\r\n\" ", "\"a\nb\" c", "\"a\n"] {
-    for other in ["oxide", `"a "",b"`, `vein 2"`, "too,many"] {
-      for row in 0..3 {
-        for column in 0..header.size {
-          var rows: List<List<Text>> = [
-            header,
-            sound_row(table, "A") + [other],
-            sound_row(table, "B") + [other],
-          ]
-          rows[row][column] = broken
-          rows.push(["\"later\nbreak\""])
-          text = start + rows.map(cells => cells.join(",")).join(ending + ending)
-          expect complaint_about(table, text, ["A", "B"])
-            == "line {2 * row + 1}: {broken_cell_message}"
-        }
-      }
-    }
-  }
-}
-
-test "in any valid CSV, the scan for a line break finds the cell that the reader does" (
-  marks: List<Mark>,
-) {
-  text = marks.map(mark => mark.text).join("")
-  var rows = csv.reader(text, ','), expected: Int? = none
-  while expected is none and (rows.next() catch _ { return }) {
-    if rows.row.any(cell => cell.has('\n') or cell.has('\r')) { expected = rows.line }
-  }
-
-  expect first_broken_cell(text) == expected
-}
-
-table Mark | text: Str {
-  letter   | "a"
-  comma    | ","
-  quote    | `"`
-  quoted   | `,"a",`
-  lf       | "\n"
-  cr       | "\r"
-  bom      | "\u{feff}"
-}
-
-test "swallowed rows are noticed however their numbers and lines are written" {
-  rows =
-    each("A,.1,.5,skarn,\"\nA,1.,2.,skarn,\"", "A, +1, +2, skarn,\"\r\n\r\nA, +2, +3, skarn,\"\r\n")
-  expect log_from(:rocks, "{header_with_notes(:rocks)}{rows}") fails BadTable { .. }
 }
 
 // A lab often repeats a heading for each element.
@@ -199,16 +75,6 @@ test "other columns change nothing, and a mistake is still given its line" (
     == "a row has a different number of cells than the header, on line {line}"
 }
 
-test "of two columns that are used and have one name, neither is chosen" {
-  table = each(Table.all)
-  (header, row) = (header_of(table), sound_row(table, "A"))
-  at = each(0..header.size)
-  again = each(header[at], " {header[at].upper_ascii()}")
-  expect log_from(table, lines_of([header + [again], row + [row[at]]])) fails BadTable {
-    message: "two columns have the same name, on line 1",
-  }
-}
-
 test "spaces around a cell are ignored, even if it's in quotes" {
   (start, before, after) = (each("", "\u{feff}"), each("", " ", "\t "), each("", " ", "\t "))
   rows = [header_of(:rocks), ["A", "0", "1.5", "grey, hard"]]
@@ -216,6 +82,8 @@ test "spaces around a cell are ignored, even if it's in quotes" {
   expect log_from(:rocks, start + lines_of(padded))[0].rocks
     == [raw.Rock { from: 0, to: 1500, name: copy "grey, hard".bytes }]
 }
+
+// ---- Empty rows ----
 
 // Cells with nothing in them, as they're written in a table.
 table Empty | cell: Str {
@@ -283,25 +151,161 @@ test "a row with anything in any cell is never passed over" {
   }
 }
 
+// Only rows after the header are passed over.
+expect complaint_about(:samples, ",,,,,\n" + samples_header) == "there's no column named hole"
+
+// ---- Stray quotes, which are caught by the line break that they take into a cell ----
+
+test "ditto marks don't hide the row between them" {
+  for (table, rows, line) in [
+    (Table.samples, "A,0,2,100,,1,oxide\nA,2,5,200,,1,\"\nA,5,10,9000,,1,\"", 3),
+    (:rocks, "A,.1,.5,skarn,\"\nA,1.,2.,skarn,\"", 2),
+    (:rocks, "A, +1, +2, skarn,\"\r\n\r\nA, +2, +3, skarn,\"\r\n", 2),
+  ] {
+    expect complaint_about(table, header_with_notes(table) + rows)
+      == "line {line}: {broken_cell_message}"
+  }
+}
+
+test "the first line break in quotes is reported by its cell's line, whatever else is wrong" {
+  table = each(Table.all)
+  (start, ending) = (each("", "\u{feff}"), each("\n", "\r\n"))
+  header = header_of(table) + ["notes"]
+  for broken in ["\"a\nb\"", "\"\r\"", " \"2\"\",\r\n\" ", "\"a\nb\" c", "\"a\n"] {
+    for other in ["oxide", `"a "",b"`, `vein 2"`, "too,many"] {
+      for row in 0..3 {
+        for column in 0..header.size {
+          var rows: List<List<Text>> = [
+            header,
+            sound_row(table, "A") + [other],
+            sound_row(table, "B") + [other],
+          ]
+          rows[row][column] = broken
+          rows.push(["\"later\nbreak\""])
+          text = start + rows.map(cells => cells.join(",")).join(ending + ending)
+          expect complaint_about(table, text, ["A", "B"])
+            == "line {2 * row + 1}: {broken_cell_message}"
+        }
+      }
+    }
+  }
+}
+
+table Mark | text: Str {
+  letter   | "a"
+  comma    | ","
+  quote    | `"`
+  quoted   | `,"a",`
+  lf       | "\n"
+  cr       | "\r"
+  bom      | "\u{feff}"
+}
+
+test "in any valid CSV, the scan for a line break finds the cell that the reader does" (
+  marks: List<Mark>,
+) {
+  text = marks.map(mark => mark.text).join("")
+  var rows = csv.reader(text, ','), expected: Int? = none
+  while expected is none and (rows.next() catch _ { return }) {
+    if rows.row.any(cell => cell.has('\n') or cell.has('\r')) { expected = rows.line }
+  }
+
+  expect first_broken_cell(text) == expected
+}
+
+// Notes as they're typed by hand, with no thought for what a quote means in CSV.
+table Typed | cell: Str {
+  plain     | "oxide"
+  ditto     | `"`
+  spaced    | ` " `
+  unclosed  | `"grey, hard`
+  inches    | `vein 2"`
+}
+
+// This tries every way to fill one column of notes. The next test has more columns, and short rows.
+test "whatever is typed in a column of notes, a table is read in full or refused" {
+  table = each(Table.all)
+  names: List<Text> = ["A", "B", "C"]
+  rows = [header_of(table)] + names.map(name => sound_row(table, name))
+  column = each(0..=rows[0].size)
+
+  var noted = copy rows
+  for edit cells in noted { cells.insert(column, each(Typed.all).cell) }
+  log = log_from(table, lines_of(noted), names) catch BadTable(_) { return }
+  expect log == log_from(table, lines_of(rows), names)
+}
+
+// One line of a table. Its notes repeat to fill their columns, and it may leave off its last cell.
+data TypedLine { notes: Notes, is_short: Bool }
+type Notes = List<Typed> where 1 <= it.size <= 2
+type NoteColumns = List<u8> where 1 <= it.size <= 5
+type TypedLines = List<TypedLine> where 2 <= it.size <= 5
+
+fn record_count(table: Table, log: [raw.Hole]) -> Int {
+  log.sum(hole => match table {
+    :holes => 1
+    :rocks => hole.rocks.size
+    :samples => hole.samples.size
+    :surveys => hole.surveys.size
+  })
+}
+
+test "each line after the header becomes exactly one record, or its table is refused" (
+  table: Table,
+  columns: NoteColumns,
+  lines: TypedLines,
+  ending: csv.LineEnding,
+) {
+  names = List.filled_by(lines.size - 1, at => "H{at}")
+  var rows = [header_of(table)] + names.map(name => sound_row(table, name))
+  for at, edit cells in rows {
+    line = lines[at]
+    for nth, column in columns {
+      cells.insert(cells.size - column % (cells.size + 1), line.notes[nth % line.notes.size].cell)
+    }
+
+    if line.is_short { cells.truncate(cells.size - 1) }
+  }
+
+  log = log_from(table, lines_of(rows).replace("\n", ending.text()), names) catch BadTable(_) {
+    expect lines.any(line => line.is_short or line.notes.any(note => note != :plain))
+    return
+  }
+
+  expect record_count(table, log) == names.size
+}
+
+// ---- With --allow-line-breaks ----
+
+test "if line breaks are allowed, a note of several lines may hold anything" {
+  note = each(
+    "grey\nhard",
+    "qz, py, cpy, bn,\nmo, cc, cv, 2 veins, 5",
+    "veins at\r\n3, 5, 7",
+    "1, 2, 3, 4, 5, 6, 7, 8",
+    "veins at 2, 4, 7, 9 m\nqz, py, cpy, bn",
+    "\nA,5,10,9000,,1,",
+    "grey\rhard",
+  )
+  table = "{header_with_notes(:samples)}A,0,2,100,,1,\"{note}\"\nA,2,5,200,,1,\n"
+  expect log_from(:samples, table, allow_line_breaks: true)[0].samples.size == 2
+}
+
+test "even then, a name can't have a line break, and a quote has to be closed" {
+  name = each("\"a\nb\"", "\"a\rb\"", "\"a\n\"", "\"\r\na\"")
+  bad_name = "line 2: {holes.Problem.bad_name.message}"
+  expect complaint_about(:holes, "{holes_header}{name},0,0,1", allow_line_breaks: true) == bad_name
+  for (row, complaint) in [
+    ("A,0,1,{name},", bad_name),
+    ("A,0,1,skarn,\"grey\nA,1,2,skarn,\n", "a quote isn't closed, on line 2"),
+  ] {
+    text = "{header_with_notes(:rocks)}{row}"
+    expect complaint_about(:rocks, text, allow_line_breaks: true) == complaint
+  }
+}
+
 test "a line of commas in a note isn't a row" {
   text = "{header_with_notes(:rocks)}A,0,1,skarn,\"grey\n,,\nhard\"\n,,\nA,2,1,skarn,\n"
   expect complaint_about(:rocks, text, allow_line_breaks: true)
     == "line 6: the interval has to end deeper than it starts"
 }
-
-// Only rows after the header are passed over.
-expect complaint_about(:samples, ",,,,,\n" + samples_header) == "there's no column named hole"
-
-// Of two columns with one name, neither is silently chosen.
-expect complaint_about(:samples, "{samples_header.trim()},CU_PPM")
-  == "two columns have the same name, on line 1"
-
-expect complaint_about(:samples, "") == "there's no column named hole"
-
-expect complaint_about(:samples, samples_header.trim_suffix(",round\n"))
-  == "there's no column named round"
-
-expect complaint_about_rows(:samples, "A,0,1")
-  == "a row has a different number of cells than the header, on line 2"
-
-fn lines_of(rows: [List<Text>]) -> Text { rows.map(cells => cells.join(",")).join("\n") }
