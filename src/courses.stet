@@ -93,10 +93,12 @@ pub spec fn reach(path: [Leg], end: Int) -> Bool {
 }
 
 pub spec fn is_on_path(leg: Leg, hole: Hole) -> Bool {
-  every depth in leg.from..=leg.to { along(leg, depth) == elevation_at(hole, depth) }
+  every depth in leg.from..=leg.to { elevation_on_leg(leg, depth) == elevation_at(hole, depth) }
 }
 
-pub spec fn along(leg: Leg, depth: Int) -> Int { leg.start + (depth - leg.from) * leg.rise }
+pub spec fn elevation_on_leg(leg: Leg, depth: Int) -> Int {
+  leg.start + (depth - leg.from) * leg.rise
+}
 
 // Each millimeter begins at exactly the elevation where the one before it ended.
 pub spec fn elevation_at(hole: Hole, depth: Int) -> Int {

@@ -14,7 +14,7 @@ pub spec fn lies_in(hole: Hole, depth: Int, pit: Pit, floor: Int) -> Bool {
 
 // The same, for a millimeter of one leg.
 pub spec fn leg_lies_in(leg: Leg, depth: Int, pit: Pit, floor: Int) -> Bool {
-  holds(pit, floor, courses.along(leg, depth) + courses.along(leg, depth + 1))
+  holds(pit, floor, courses.elevation_on_leg(leg, depth) + courses.elevation_on_leg(leg, depth + 1))
 }
 
 // `ends` is the sum of the elevations of a millimeter's two ends, and so twice that of its middle.

@@ -27,7 +27,7 @@ claim before pieces.cut(hole, _) {
 }
 
 // The same goes for tracing a hole.
-claim before stations.along(hole) {
+claim before stations.of_hole(hole) {
   last reader.read(_) returned stored
     and last holes.check_all(given) returned checked
     and given == stored
@@ -108,7 +108,7 @@ data Pack {
 data Dump { table: tables.Table = :samples }
 
 data Levels {
-  height: Height,               // the height of each of the pit's steps
+  height: HeightInMeters,       // the height of each of the pit's steps
   datum: tables.Elevation = 0,  // the elevation of any one level's floor
 }
 
@@ -119,7 +119,7 @@ data Grades {
   cutoff: reports.Cutoff?,  // mark each row as ore or waste at this percent of copper
 }
 
-type Height = tables.Meters where 0.001 <= it <= 2_147_483.647
+type HeightInMeters = tables.Meters where 0.001 <= it <= 2_147_483.647
 
 Command is cli.Cli
 

@@ -37,7 +37,7 @@ pub fn write_trace<E>(log: [Hole], add: fn([u8]) fails E) {
   var out = csv.Writer.for_people(',', line_ending: :lf)
   write_row(edit out, add, ["hole", "depth_m", "elevation_m", "if_straight_m"])
   for hole in log {
-    for station in stations.along(hole) {
+    for station in stations.of_hole(hole) {
       write_row(edit out, add, [
         hole.name,
         meters(station.depth),

@@ -5,7 +5,7 @@ import ./holes { Depth, Hole }
 // The elevations are in whole millimeters.
 pub data Station { depth: Depth, elevation: Int, if_straight: Int }
 
-pub fn along(hole: Hole) -> List<Station> {
+pub fn of_hole(hole: Hole) -> List<Station> {
   // There's one station for each different depth among the collar, the surveys and the end.
   claim every at in 1..result.size { result[at - 1].depth < result[at].depth }
   claim every depth: Int {

@@ -7,7 +7,7 @@ fn traced(collar: i32, dip: i16, length: Depth, surveys: [(Depth, i16)]) -> List
     hole.add_survey(raw.Survey { depth: survey.0, dip: survey.1 })
   }
 
-  along(hole).map(station => (Int(station.depth), station.elevation, station.if_straight))
+  of_hole(hole).map(station => (Int(station.depth), station.elevation, station.if_straight))
 }
 
 // A half goes to the higher elevation, on either side of 0 and whichever way the hole goes.

@@ -8,27 +8,27 @@ pub type Degrees = Decimal(2)
 pub type Whole = Decimal(0)
 
 // The ranges of the log's fields.
-pub type Depth = Meters where 0 <= it <= 16_777.215
+pub type DepthInMeters = Meters where 0 <= it <= 16_777.215
 pub type Elevation = Meters where -2_147_483.648 <= it <= 2_147_483.647
 pub type Limit = Whole where 0 <= it <= 16_777_215
 pub type Round = Whole where 0 <= it <= 65_535, "must be from 0 to 65535"
 
-pub type Copper = Whole
+pub type PpmOrCode = Whole
   where -2_147_483_648 <= it <= 2_147_483_647, "must be from -2147483648 to 2147483647"
 
-pub data HoleRow { hole: Text, collar_m: Elevation, dip_deg: Degrees, length_m: Depth }
-pub data RockRow { hole: Text, from_m: Depth, to_m: Depth, rock: Text }
+pub data HoleRow { hole: Text, collar_m: Elevation, dip_deg: Degrees, length_m: DepthInMeters }
+pub data RockRow { hole: Text, from_m: DepthInMeters, to_m: DepthInMeters, rock: Text }
 
 pub data SampleRow {
   hole: Text,
-  from_m: Depth,
-  to_m: Depth,
-  cu_ppm: Copper,
+  from_m: DepthInMeters,
+  to_m: DepthInMeters,
+  cu_ppm: PpmOrCode,
   limit_ppm: Limit?,
   round: Round,
 }
 
-pub data SurveyRow { hole: Text, depth_m: Depth, dip_deg: Degrees }
+pub data SurveyRow { hole: Text, depth_m: DepthInMeters, dip_deg: Degrees }
 
 HoleRow is csv.Csv
 RockRow is csv.Csv
