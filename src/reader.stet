@@ -16,6 +16,9 @@ pub fn has_magic(bytes: [u8]) -> Bool {
 
 pub fn read(log: [u8]) -> List<raw.Hole> {
   claim never panics
+
+  // This follows from the next claim. It's said by itself so that the refusal of a damaged log
+  // doesn't rest on layout.stet, which a change to the format would edit along with this reader.
   claim if succeeds {
     log.size >= 8 and log.le32(log.size - 4) == crc.crc32(0, log[..log.size - 4])
   }
@@ -71,22 +74,6 @@ fn read_holes(edit input: Cursor, surveyed: Bool) -> List<raw.Hole> {
           and (old input.rest).starts_with(layout.holes_bytes(stored, surveyed)) {
         count == stored.size and holes == stored[..at]
       }
-    }
-
-    prove every stored: List<raw.Hole> {
-      if layout.fits(stored, surveyed)
-          and (old input.rest).starts_with(layout.holes_bytes(stored, surveyed)) {
-        input.rest.starts_with(layout.hole_bytes(stored[at], surveyed))
-      }
-    } by {
-      comes_next(
-        old input.rest,
-        layout.u32_bytes(count),
-        stored,
-        at,
-        input.rest,
-        hole => layout.hole_bytes(hole, surveyed),
-      )
     }
 
     holes.push(read_hole(edit input, surveyed))
@@ -150,6 +137,7 @@ fn read_rocks(edit input: Cursor, count: u32) -> List<raw.Rock> {
 
   var rocks = List<raw.Rock>()
   for at in 0..count {
+    // These are the two claims, for the rocks so far.
     invariant rocks.size == at and old input.rest == rocks.flat_map(layout.rock_bytes) + input.rest
     invariant every stored: List<raw.Rock> {
       if stored.size == count and (old input.rest).starts_with(stored.flat_map(layout.rock_bytes)) {
@@ -176,7 +164,6 @@ fn read_samples(edit input: Cursor, count: u32) -> List<raw.Sample> {
 
   var samples = List<raw.Sample>()
   for at in 0..count {
-    // These are the two claims, for the samples so far.
     invariant samples.size == at
       and old input.rest == samples.flat_map(layout.sample_bytes) + input.rest
     invariant every stored: List<raw.Sample> {
@@ -184,15 +171,6 @@ fn read_samples(edit input: Cursor, count: u32) -> List<raw.Sample> {
           and (old input.rest).starts_with(stored.flat_map(layout.sample_bytes)) {
         samples == stored[..at]
       }
-    }
-
-    prove every stored: List<raw.Sample> {
-      if stored.size == count
-          and (old input.rest).starts_with(stored.flat_map(layout.sample_bytes)) {
-        input.rest.starts_with(layout.sample_bytes(stored[at]))
-      }
-    } by {
-      comes_next(old input.rest, [], stored, at, input.rest, layout.sample_bytes)
     }
 
     samples.push(read_sample(edit input))
@@ -315,19 +293,4 @@ fn read_i32(edit input: Cursor) -> i32 {
   }
 
   i32.wrap(read_u32(edit input))
-}
-
-// Once the records before `at` have been read, the one at `at` is next.
-proof fn comes_next<T: Exact>(
-  whole: [u8],
-  head: [u8],
-  records: [T],
-  at: Int,
-  rest: [u8],
-  bytes_of: fn(T) -> List<u8>,
-) {
-  require 0 <= at < records.size
-  require whole.starts_with(head + records.flat_map(bytes_of))
-  require whole == head + records[..at].flat_map(bytes_of) + rest
-  claim rest.starts_with(bytes_of(records[at]))
 }
