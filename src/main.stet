@@ -173,59 +173,30 @@ fn print_with(fill: fn(fn([u8]) fails io.Error) fails io.Error) {
   }
 }
 
-fn read_table(file: cli.File, add: fn(Str) fails csv_rows.BadTable) {
-  text = read_file(file).into_text() else fail bad_input(file, "this isn't UTF-8 text")
-  add(text) catch e { fail bad_input(file, e.message) }
-}
-
+// Each step stops at its first mistake, so their order decides which one is reported: a bad table
+// comes before anything about --out, and --out as an input before --out as a file that isn't a log.
 fn pack(options: Pack) {
-  var draft = drafts.Draft(options.allow_upward, options.allow_line_breaks)
-  read_table(options.holes, table => draft.add_holes(table))
-  read_table(options.rocks, table => draft.add_rocks(table))
-  read_table(options.samples, table => draft.add_samples(table))
-  var inputs: List<cli.File> = [options.holes, options.rocks, options.samples]
-  if options.surveys is some(surveys) {
-    read_table(surveys, table => draft.add_surveys(table))
-    inputs.push(surveys)
-  }
-
-  for input in inputs {
-    if is_same_file(input, options.out) {
-      fail Failure { trouble: :cannot_start, message: "--out is one of the inputs" }
-    }
-  }
-
+  draft = read_tables(options)
+  check_out_is_no_input(options)
   log = checked_pack(draft.finish())
-  if not (may_replace(options.out.path()) catch e { fail unreadable_out(e) }) {
-    fail Failure {
-      trouble: :cannot_start,
-      message: "{options.out}: --out names a file that isn't a log, so it wasn't replaced",
-    }
-  }
-
+  check_out_may_be_replaced(options.out)  // This is last, to leave little time for it to change.
   io.save(options.out.path(), log) catch e {
     fail Failure { trouble: :output_lost, message: e.unquoted() }
   }
 }
 
-fn is_same_file(input: cli.File, out: cli.File) -> Bool {
-  io.is_same_file(input.path(), out.path()) catch e { fail unreadable_out(e) }
+fn read_tables(options: Pack) -> drafts.Draft {
+  var draft = drafts.Draft(options.allow_upward, options.allow_line_breaks)
+  read_table(options.holes, table => draft.add_holes(table))
+  read_table(options.rocks, table => draft.add_rocks(table))
+  read_table(options.samples, table => draft.add_samples(table))
+  if options.surveys is some(surveys) { read_table(surveys, table => draft.add_surveys(table)) }
+  draft
 }
 
-// Only a file's first bytes count, so that a log that's damaged further on can be packed again.
-fn may_replace(out: Path) -> Bool {
-  stat = io.stat(out) else return true
-
-  // Reading one of these could block, or use up its data. `io.save` takes or refuses each.
-  if stat.kind is :folder | :pipe | :socket | :char_device | :block_device { return true }
-
-  file = io.open(out)
-  start = file.read_exact(0, reader.magic_size) else return file.read_exact(0, 1) is none
-  reader.has_magic(start)
-}
-
-fn unreadable_out(e: io.Error) -> Failure {
-  Failure { trouble: :cannot_start, message: "--out can't be checked: {e.unquoted()}" }
+fn read_table(file: cli.File, add: fn(Str) fails csv_rows.BadTable) {
+  text = read_file(file).into_text() else fail bad_input(file, "this isn't UTF-8 text")
+  add(text) catch e { fail bad_input(file, e.message) }
 }
 
 // Nothing is proved about the C code, so what it packs is read back before it's trusted.
@@ -243,6 +214,51 @@ fn checked_pack(stored: [raw.Hole]) -> List<u8> {
   }
 
   log
+}
+
+// The next two checks protect --out. A file there is replaced only if it isn't one of the run's
+// tables, and is empty or begins as a log does. One that can't be checked isn't replaced.
+
+fn check_out_is_no_input(options: Pack) {
+  var inputs: List<cli.File> = [options.holes, options.rocks, options.samples]
+  if options.surveys is some(surveys) { inputs.push(surveys) }
+  for input in inputs {
+    is_input = io.is_same_file(input.path(), options.out.path()) catch e { fail unreadable_out(e) }
+    if is_input {
+      fail Failure { trouble: :cannot_start, message: "--out is one of the inputs" }
+    }
+  }
+}
+
+fn check_out_may_be_replaced(out: cli.File) {
+  is_replaceable = may_replace(out.path()) catch e { fail unreadable_out(e) }
+  if not is_replaceable {
+    fail Failure {
+      trouble: :cannot_start,
+      message: "{out}: --out names a file that isn't a log, so it wasn't replaced",
+    }
+  }
+}
+
+fn may_replace(out: Path) -> Bool {
+  stat = io.stat(out) else return true
+
+  // Reading one of these could block, or use up its data. `io.save` takes or refuses each.
+  if stat.kind is :folder | :pipe | :socket | :char_device | :block_device { return true }
+
+  // Only a file's first bytes count, so that a log that's damaged further on can be packed again.
+  file = io.open(out)
+  if file.read_exact(0, reader.magic_size) is some(start) { return reader.has_magic(start) }
+
+  // It's too short to be a log, so it has to be empty.
+  is_empty(file)
+}
+
+// This tries to read a byte, since some files, as in /proc, have contents but give their size as 0.
+fn is_empty(file: io.File) -> Bool { file.read_exact(0, 1) is none }
+
+fn unreadable_out(e: io.Error) -> Failure {
+  Failure { trouble: :cannot_start, message: "--out can't be checked: {e.unquoted()}" }
 }
 
 fn compare(file: cli.File) {
@@ -289,13 +305,14 @@ fn run(command: Command) {
   }
 }
 
-// `cli.read` has `reject_repeats`, but that lets a flag be repeated. It takes no abbreviation, and
-// no separate value that begins with --, so each such argument before the operands' -- names an
-// option.
+// Returns the name of the first option that's given a second time, or none if there's no repeat.
+// The `reject_repeats` of `cli.read` won't do, since it lets a flag be repeated.
 fn repeated_option() -> Text? {
   var seen = Set<Text>()
   for argument in Env.args() {
-    if argument == "--" { break }
+    if argument == "--" { break }  // The rest are operands.
+
+    // cli takes no abbreviation, and no separate value that begins with --.
     name = if argument == "-h" { "--help" } else { argument.cut('=').0 }
     if name.starts_with("--") and not seen.add(name) { return name }
   }
