@@ -1,4 +1,4 @@
-import ./raw
+import ./examples { drilled }
 
 // Where the sine is a simple fraction, it's exact.
 expect [-9000, -3000, 0, 3000, 9000].map(dip => rise_of(dip))
@@ -37,36 +37,26 @@ test "a steeper hole never rises less, and down mirrors up" {
   }
 }
 
-// A hole whose collar is at 0. A survey is (depth, dip).
-fn surveyed(dip: i16, length: Depth, surveys: [(Depth, i16)]) -> Hole {
-  var hole = Hole.start(raw.Hole { name: copy "A".bytes, collar: 0, dip, length })
-  for survey in surveys {
-    hole.add_survey(raw.Survey { depth: survey.0, dip: survey.1 })
-  }
-
-  hole
-}
-
 // Returns where each leg ends, and its rise in halves of a millimeter.
 fn bends(hole: Hole) -> List<(Int, Int)> {
   legs(hole).map(leg => (Int(leg.to), 2 * leg.rise / billion))
 }
 
-expect bends(surveyed(-9000, 10, [])) == [(10, -2)]
+expect bends(drilled(0, -9000, 10)) == [(10, -2)]
 
 // A dip changes halfway between surveys, in whichever order they're given.
-expect bends(surveyed(-9000, 20, [(12, 0), (4, -3000)])) == [(2, -2), (8, -1), (20, 0)]
+expect bends(drilled(0, -9000, 20, [(12, 0), (4, -3000)])) == [(2, -2), (8, -1), (20, 0)]
 
 // The millimeter from 2 to 3 is as near to 0 as to 5, so it has the shallower dip.
-expect bends(surveyed(-9000, 10, [(5, 0)])) == [(3, -2), (10, 0)]
+expect bends(drilled(0, -9000, 10, [(5, 0)])) == [(3, -2), (10, 0)]
 
 // So a survey at the end, a millimeter below another, gives its dip to no core.
-expect bends(surveyed(-9000, 1, [(1, 0)])) == [(1, -2), (1, 0)]
+expect bends(drilled(0, -9000, 1, [(1, 0)])) == [(1, -2), (1, 0)]
 
 // At one depth, the later survey counts, and any at the collar replaces the hole's own dip.
-expect bends(surveyed(-9000, 10, [(0, 0), (8, 0), (0, -3000), (8, 3000)])) == [(4, -1), (10, 1)]
+expect bends(drilled(0, -9000, 10, [(0, 0), (8, 0), (0, -3000), (8, 3000)])) == [(4, -1), (10, 1)]
 
 test "each leg starts at exactly the elevation where the one before it ended" {
-  expect legs(surveyed(-6000, 10, [(2, 4500), (6, -1)])).map(leg => Int(leg.start))
+  expect legs(drilled(0, -6000, 10, [(2, 4500), (6, -1)])).map(leg => Int(leg.start))
     == [0, -866_025_404, -866_025_404 + 3 * 707_106_781]
 }

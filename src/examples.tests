@@ -1,11 +1,34 @@
 // Logs and tables that several modules' tests use.
 import crc
+import ./holes { Depth, Hole }
 import ./raw
 
 pub const holes_header = "hole,collar_m,dip_deg,length_m\n"
 pub const rocks_header = "hole,from_m,to_m,rock\n"
 pub const samples_header = "hole,from_m,to_m,cu_ppm,limit_ppm,round\n"
 pub const surveys_header = "hole,depth_m,dip_deg\n"
+
+// Returns a hole named A that has passed the check of a log. A survey is (depth, dip).
+pub fn drilled(
+  collar: i32,
+  dip: i16,
+  length: Depth,
+  surveys: [(Depth, i16)] = [],
+  rocks: [raw.Rock] = [],
+  samples: [raw.Sample] = [],
+) -> Hole {
+  stored = raw.Hole {
+    name: copy "A".bytes,
+    collar,
+    dip,
+    length,
+    rocks,
+    samples,
+    surveys: surveys.map(survey => raw.Survey { depth: survey.0, dip: survey.1 }),
+  }
+
+  holes.check_all([stored])[0]
+}
 
 // One of each kind of record but a survey, with negative numbers wherever they're allowed.
 pub fn small_holes() -> List<raw.Hole> {
@@ -47,10 +70,10 @@ pub fn small_body() -> List<u8> {
 
 // That hole with two surveys, and then a hole with none.
 pub fn surveyed_holes() -> List<raw.Hole> {
-  var holes = small_holes()
-  holes[0].surveys = [raw.Survey { depth: 0x030201, dip: -2 }, raw.Survey { depth: 7, dip: -9000 }]
-  holes.push(raw.Hole { name: copy "B".bytes, collar: 0, dip: 0, length: 1 })
-  holes
+  var log = small_holes()
+  log[0].surveys = [raw.Survey { depth: 0x030201, dip: -2 }, raw.Survey { depth: 7, dip: -9000 }]
+  log.push(raw.Hole { name: copy "B".bytes, collar: 0, dip: 0, length: 1 })
+  log
 }
 
 pub fn surveyed_body() -> List<u8> {
@@ -62,8 +85,8 @@ pub fn surveyed_body() -> List<u8> {
 }
 
 // Few generated logs have no survey, so this gives the older layout its share of each test.
-pub fn without_surveys(holes: [raw.Hole]) -> List<raw.Hole> {
-  holes.map(hole => raw.Hole { ..hole, surveys: [] })
+pub fn without_surveys(log: [raw.Hole]) -> List<raw.Hole> {
+  log.map(hole => raw.Hole { ..hole, surveys: [] })
 }
 
 pub fn with_checksum(body: [u8]) -> List<u8> { concat([body, crc.crc32(0, body).le_bytes()]) }

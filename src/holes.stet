@@ -58,19 +58,19 @@ pub fn Hole.start(stored: raw.Hole) -> Hole {
   Hole { name, collar: stored.collar, dip, length: stored.length }
 }
 
-pub fn Hole.add_rock(edit self, stored: raw.Rock) {
+fn Hole.add_rock(edit self, stored: raw.Rock) {
   claim succeeds == is_valid_rock(stored, @length)
 
   @rocks.push(check_rock(stored, @length))
 }
 
-pub fn Hole.add_sample(edit self, stored: raw.Sample) {
+fn Hole.add_sample(edit self, stored: raw.Sample) {
   claim succeeds == is_valid_sample(stored, @length)
 
   @samples.push(check_sample(stored, @length))
 }
 
-pub fn Hole.add_survey(edit self, stored: raw.Survey) {
+fn Hole.add_survey(edit self, stored: raw.Survey) {
   claim succeeds == is_valid_survey(stored, @length)
 
   @surveys.push(check_survey(stored, @length))

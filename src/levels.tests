@@ -1,16 +1,9 @@
-import ./holes { Dip }
-import ./raw
+import ./examples { drilled }
 
 // Returns each level's floor, and the depth at which the hole leaves it.
-fn cuts(collar: i32, dip: Dip, length: Depth, pit: Pit) -> List<(Int, Int)> {
+fn cuts(collar: i32, dip: i16, length: Depth, pit: Pit) -> List<(Int, Int)> {
   var found = List<(Int, Int)>(), depth: Depth = 0
-  leg = courses.legs(Hole.start(raw.Hole {
-    name: copy "A".bytes,
-    collar,
-    dip: i16(dip),
-    length,
-  }))[0]
-
+  leg = courses.legs(drilled(collar, dip, length))[0]
   while depth < length {
     crossing = crossing_from(leg, depth, pit)
     found.push((crossing.floor, crossing.to))

@@ -1,12 +1,11 @@
+import ./examples { drilled }
 import ./raw
 
 // Cuts a vertical hole of 10 mm that lies in one level. A sample is (from, to, copper, round).
 fn copper_along(samples: [(Depth, Depth, i32, u16)]) -> List<(Int, Copper)> {
-  var hole = Hole.start(raw.Hole { name: copy "A".bytes, collar: 10, dip: -9000, length: 10 })
-  for (from, to, copper, round) in samples {
-    hole.add_sample(raw.Sample { from, to, copper, limit: 20, round })
-  }
-
+  stored =
+    samples.map(((from, to, copper, round)) => raw.Sample { from, to, copper, limit: 20, round })
+  hole = drilled(10, -9000, 10, samples: stored)
   cut(hole, Pit { height: 10 }).map(piece => (Int(piece.to), piece.copper))
 }
 
@@ -30,10 +29,12 @@ test "a retest with no result erases nothing" {
 }
 
 test "rocks, samples and levels each cut the hole" {
-  var hole = Hole.start(raw.Hole { name: copy "A".bytes, collar: 4, dip: -3000, length: 12 })
-  hole.add_rock(raw.Rock { from: 0, to: 10, name: copy "first".bytes })
-  hole.add_rock(raw.Rock { from: 3, to: 6, name: copy "relogged".bytes })
-  hole.add_sample(raw.Sample { from: 1, to: 12, copper: 7, limit: 0, round: 1 })
+  rocks: List<raw.Rock> = [
+    raw.Rock { from: 0, to: 10, name: copy "first".bytes },
+    raw.Rock { from: 3, to: 6, name: copy "relogged".bytes },
+  ]
+  sample = raw.Sample { from: 1, to: 12, copper: 7, limit: 0, round: 1 }
+  hole = drilled(4, -3000, 12, rocks: rocks, samples: [sample])
   expect cut(hole, Pit { height: 10 }) == [
     Piece { from: 0, to: 1, floor: 0, rock: 0, sample: none, copper: :untested },
     Piece { from: 1, to: 3, floor: 0, rock: 0, sample: 0, copper: :measured(7) },
@@ -46,8 +47,7 @@ test "rocks, samples and levels each cut the hole" {
 
 // Returns each piece's end and floor, in levels of 10 mm. A survey is (depth, dip).
 fn floors_along(collar: i32, length: Depth, surveys: [(Depth, i16)]) -> List<(Int, Int)> {
-  var hole = Hole.start(raw.Hole { name: copy "A".bytes, collar, dip: -9000, length })
-  for (depth, dip) in surveys { hole.add_survey(raw.Survey { depth, dip }) }
+  hole = drilled(collar, -9000, length, surveys)
   cut(hole, Pit { height: 10 }).map(piece => (Int(piece.to), piece.floor))
 }
 
@@ -63,17 +63,14 @@ expect floors_along(5, 12, [(10, each(9000, 0))]) == [(12, 0)]
 
 test "surveys at every millimeter that repeat the hole's dip gather no rounding" {
   dip: i16 = each(-6000, -1, 4500)
-  straight = Hole.start(raw.Hole { name: copy "A".bytes, collar: 0, dip, length: 20_000 })
-  var surveyed = copy straight
-  for depth in 0..=straight.length { surveyed.add_survey(raw.Survey { depth, dip }) }
+  straight = drilled(0, dip, 20_000)
+  surveyed = drilled(0, dip, 20_000, List.filled_by(20_001, depth => (Depth(depth), dip)))
   expect cut(surveyed, Pit { height: 1 }) == cut(straight, Pit { height: 1 })
 }
 
 test "the largest numbers don't overflow in a hole that bends" {
   (collar, dip) = (each(i32.min_value(), i32.max_value()), each(i16(-9000), 9000))
-  var hole = Hole.start(raw.Hole { name: copy "A".bytes, collar, dip, length: 0xff_ffff })
-  hole.add_survey(raw.Survey { depth: 0xff_fffd, dip })
-  hole.add_survey(raw.Survey { depth: 0xff_ffff, dip: each(-9000, -1, 1, 9000) })
+  hole = drilled(collar, dip, 0xff_ffff, [(0xff_fffd, dip), (0xff_ffff, each(-9000, -1, 1, 9000))])
   pit = Pit { height: each(10_000_000, 0x7fff_ffff), datum: each(i32.min_value(), i32.max_value()) }
   expect 1 <= cut(hole, pit).size <= 3
 }

@@ -1,23 +1,18 @@
-import ./raw
+import ./examples { drilled }
 
-// Returns each station as (depth, elevation, if_straight). A survey is (depth, dip).
-fn traced(collar: i32, dip: i16, length: Depth, surveys: [(Depth, i16)]) -> List<(Int, Int, Int)> {
-  var hole = Hole.start(raw.Hole { name: copy "A".bytes, collar, dip, length })
-  for survey in surveys {
-    hole.add_survey(raw.Survey { depth: survey.0, dip: survey.1 })
-  }
-
+// Returns each station as (depth, elevation, if_straight).
+fn traced(hole: Hole) -> List<(Int, Int, Int)> {
   of_hole(hole).map(station => (Int(station.depth), station.elevation, station.if_straight))
 }
 
 // A half goes to the higher elevation, on either side of 0 and whichever way the hole goes.
-expect traced(5, -3000, 1, []) == [(0, 5, 5), (1, 5, 5)]
-expect traced(-5, -3000, 1, []) == [(0, -5, -5), (1, -5, -5)]
-expect traced(-5, 3000, 1, []) == [(0, -5, -5), (1, -4, -4)]
+expect traced(drilled(5, -3000, 1)) == [(0, 5, 5), (1, 5, 5)]
+expect traced(drilled(-5, -3000, 1)) == [(0, -5, -5), (1, -5, -5)]
+expect traced(drilled(-5, 3000, 1)) == [(0, -5, -5), (1, -4, -4)]
 
 // No depth is listed twice, and a survey at the collar doesn't change the straight hole.
-expect traced(0, -9000, 10, [(10, 0), (0, 0), (10, -3000), (0, 9000), (9, 9000)])
+expect traced(drilled(0, -9000, 10, [(10, 0), (0, 0), (10, -3000), (0, 9000), (9, 9000)]))
   == [(0, 0, 0), (9, 9, -9), (10, 10, -10)]
 
-expect traced(i32.min_value(), -9000, 0xff_ffff, [(0, 9000)])[1]
+expect traced(drilled(i32.min_value(), -9000, 0xff_ffff, [(0, 9000)]))[1]
   == (0xff_ffff, -0x8000_0000 + 0xff_ffff, -0x8000_0000 - 0xff_ffff)
