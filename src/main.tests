@@ -8,21 +8,105 @@ import server/scenarios {
 import ./examples { holes_header, rocks_header, samples_header, surveys_header }
 import ./model
 
-const holes_table: Str = embed "../example/holes.csv"
-const rocks_table: Str = embed "../example/rocks.csv"
-const samples_table: Str = embed "../example/samples.csv"
+// The text of each file that `pack` is given.
+data Tables {
+  holes: Text = holes_header,
+  rocks: Text = rocks_header,
+  samples: Text = samples_header,
+  surveys: Text? = none,
+}
+
+fn write_tables(tables: Tables) {
+  write_file("holes", tables.holes)
+  write_file("rocks", tables.rocks)
+  write_file("samples", tables.samples)
+  if tables.surveys is some(surveys) { write_file("surveys", surveys) }
+}
 
 // Runs a test's commands on a machine that has these tables, and the log that's packed from them.
-fn with_tables(hole_rows: Str, rock_rows: Str, sample_rows: Str, options: Str, scene: fn()) {
-  files = [("holes", hole_rows.bytes), ("rocks", rock_rows.bytes), ("samples", sample_rows.bytes)]
-  scenarios.run(main, autostart: false, files: files, () => {
-    expect run_command("pack holes rocks samples --out log {options}") == CommandResult {}
+fn with_tables(tables: Tables, options: Str = "", scene: fn()) {
+  surveys = if tables.surveys is none { "" } else { "--surveys surveys" }
+  scenarios.run(main, autostart: false, () => {
+    write_tables(tables)
+    expect run_command("pack holes rocks samples {surveys} --out log {options}") == CommandResult {}
     scene()
   })
 }
 
+const holes_table: Str = embed "../example/holes.csv"
+const rocks_table: Str = embed "../example/rocks.csv"
+const samples_table: Str = embed "../example/samples.csv"
+
+// The example in README.md has two straight holes, a retest and each of the codes.
 fn with_example(scene: fn()) {
-  with_tables(holes_table, rocks_table, samples_table, "", scene)
+  with_tables(Tables { holes: holes_table, rocks: rocks_table, samples: samples_table }, scene)
+}
+
+// A flattens out, and has two surveys at 40 m. A survey replaces B's own dip, and B then turns up
+// into the level that it left. C bends at an odd millimeter, and D has no surveys.
+fn with_bent_holes(scene: fn()) {
+  tables = Tables {
+    holes: holes_header + "A,1205,-90,60\nB,1202,-45,20\nC,1190,-30,2.001\nD,1195,-30,4.001\n",
+    rocks: rocks_header + "A,0,60,porphyry\n",
+    samples: samples_header + """
+      A,0,30,2000,,1
+      A,30,40,-1,,1
+      A,40,60,8000,,1
+      A,44,48,5000,,2
+      B,0,20,1000,,1
+      D,0,4.001,-3,100,1
+      """,
+    surveys: """
+      Hole,azimuth_deg,dip_deg,depth_m
+      C,10,-90,1.001
+      A,45,-60,40
+      B,270,-30,0
+      ,,,
+      A,44,-90,20
+      B,271,30,20
+      A,45,-30,40
+      """,
+  }
+
+  with_tables(tables, "--allow-upward", scene)
+}
+
+// In steps of 10 m, the level at 1180 has a mean of 2,999.5 ppm, which is printed as 0.3000. The
+// levels above and below it each mix rich core with poor.
+fn with_marginal_ore(scene: fn()) {
+  tables = Tables {
+    holes: holes_header + "A,1200,-90,30\nB,1200,-30,20\n",
+    rocks: rocks_header + "A,0,25,porphyry\nA,25,30,andesite\nB,0,20,andesite\n",
+    samples: samples_header + """
+      A,0,10,8000,,1
+      A,10,15,2999,,1
+      A,15,20,3000,,1
+      A,20,30,5000,,1
+      A,25,30,-3,100,2
+      B,0,20,1000,,1
+      """,
+  }
+
+  with_tables(tables, scene)
+}
+
+// A has a retest that was lost, and crosses the elevation 0. =B is named like a formula, and its
+// latest round is below a coarse limit, and is listed before the round that it replaces.
+fn with_awkward_holes(scene: fn()) {
+  tables = Tables {
+    holes: holes_header + "A,12,-90,30\n=B,12,-30,10\n",
+    rocks: rocks_header + "A,0,30,andesite\nA,8,10,skarn\n",
+    samples: samples_header + """
+      =B,4,10,-3,10000,3
+      A,0,10,2000,,1
+      A,5,15,6000,,1
+      A,12,20,-1,,2
+      =B,0,10,4000,,2
+
+      """,
+  }
+
+  with_tables(tables, scene)
 }
 
 fn refusal(exit_code: u8, message: Str) -> CommandResult {
@@ -31,6 +115,19 @@ fn refusal(exit_code: u8, message: Str) -> CommandResult {
 
 fn saved_log() -> List<u8> {
   scenarios.read_file_bytes("log") else panic("the log was saved")
+}
+
+// Returns a report's rows, without its header or the quotes that a row with a minus sign gets.
+fn report_rows(command: Str) -> List<Text> {
+  outcome = run_command(command)
+  expect outcome.exit_code == 0 and outcome.stderr == ""
+  csv.rows(outcome.stdout, ',')[1..].map(cells => cells.join(","))
+}
+
+// Expects the command line to be refused, with a message that has `complaint` in it.
+fn expect_wrong_option(command: Str, complaint: Str) {
+  outcome = run_command(command)
+  expect outcome.exit_code == 2 and outcome.stdout == "" and outcome.stderr.contains(complaint)
 }
 
 test "pack saves a log" with scenarios {
@@ -159,8 +256,7 @@ test "pieces lists the example's pieces" with scenarios {
 test "a height that's missing, not positive or finer than a millimeter is refused" with scenarios {
   with_example(() => {
     for height in ["", "--height 0", "--height -15", "--height 1.0005"] {
-      outcome = run_command("pieces log {height}")
-      expect outcome.exit_code == 2 and outcome.stdout == "" and outcome.stderr.contains("--height")
+      expect_wrong_option("pieces log {height}", "--height")
     }
   })
 }
@@ -180,7 +276,7 @@ test "a log with a record that makes no sense can be dumped, but not cut" with s
 
 const grade_columns = "cu_pct,coverage_pct,length_m,measured_m,below_limit_m,lost_m,untested_m"
 
-// These figures were worked out by hand from the pieces above.
+// These figures were worked out by hand from the example's pieces.
 test "grades gives each level's grade, for the pit or by hole and rock" with scenarios {
   with_example(() => {
     expect run_command("grades log --height 15") == CommandResult {
@@ -219,11 +315,10 @@ test "a damaged log yields no grade" with scenarios {
   })
 }
 
-// Returns a report's rows, without its header or the quotes that a row with a minus sign gets.
-fn report_rows(command: Str) -> List<Text> {
-  outcome = run_command(command)
-  expect outcome.exit_code == 0 and outcome.stderr == ""
-  csv.rows(outcome.stdout, ',')[1..].map(cells => cells.join(","))
+// The model's tables, without its surveys.
+fn straight_tables(drilled: [model.Drilled]) -> Tables {
+  (hole_rows, rock_rows, sample_rows) = model.input_tables(drilled)
+  Tables { holes: hole_rows, rocks: rock_rows, samples: sample_rows }
 }
 
 fn expect_to_match_model(drilled: [model.Drilled], request: model.Request) {
@@ -237,9 +332,8 @@ test "pack, pieces and grades match a model that looks at each millimeter" (
   drilled: List<model.Drilled>,
   request: model.Request,
 ) with scenarios {
-  (hole_rows, rock_rows, sample_rows) = model.input_tables(drilled)
   options = model.pack_options(drilled)
-  with_tables(hole_rows, rock_rows, sample_rows, options, () => {
+  with_tables(straight_tables(drilled), options, () => {
     expect_to_match_model(drilled.map(hole => model.Drilled { ..hole, surveys: [] }), request)
 
     write_file("surveys", model.survey_table(drilled))
@@ -250,18 +344,17 @@ test "pack, pieces and grades match a model that looks at each millimeter" (
 }
 
 test "a name that looks like a formula can't run in a spreadsheet" with scenarios {
-  hole_rows = holes_header + "=A1,0,0,1\n"
-  with_tables(hole_rows, rocks_header.trim(), samples_header.trim(), "", () => {
+  tables = Tables {
+    holes: holes_header + "=A1,0,0,1\n",
+    rocks: rocks_header.trim(),
+    samples: samples_header.trim(),
+  }
+
+  with_tables(tables, () => {
     expect run_command("pieces log --height 1").stdout.contains("'=A1")
     expect run_command("grades log --height 1 --by-hole").stdout.contains("'=A1")
     expect run_command("trace log").stdout.contains("'=A1")
   })
-}
-
-fn write_tables(hole_rows: Str, rock_rows: Str, sample_rows: Str) {
-  write_file("holes", hole_rows)
-  write_file("rocks", rock_rows)
-  write_file("samples", sample_rows)
 }
 
 const upward_complaint =
@@ -271,11 +364,11 @@ test "a table that writes down as positive is refused, unless upward holes are a
     with scenarios {
   with_example(() => {
     before = saved_log()
-    write_tables(
-      holes_header + "A,1200,90,30\n",
-      rocks_header,
-      samples_header + "A,0,15,2000,,1\nA,15,30,9000,,1\n",
-    )
+    write_tables(Tables {
+      holes: holes_header + "A,1200,90,30\n",
+      samples: samples_header + "A,0,15,2000,,1\nA,15,30,9000,,1\n",
+    })
+
     for out in ["log", "new"] {
       expect run_command("pack holes rocks samples --out {out}")
         == refusal(1, "holes: line 2: {upward_complaint}")
@@ -294,7 +387,7 @@ test "a table that writes down as positive is refused, unless upward holes are a
 test "one hole that rises slightly is refused among others" with scenarios {
   with_example(() => {
     hole_rows = holes_header + "A,1200,-60,30\nB,1200,0.01,30\nC,1200,-90,30\n"
-    write_tables(hole_rows, rocks_header, samples_header)
+    write_tables(Tables { holes: hole_rows })
     expect run_command("pack holes rocks samples --out log")
       == refusal(1, "holes: line 3: {upward_complaint}")
   })
@@ -340,7 +433,7 @@ test "a spreadsheet's empty rows are passed over in all three tables" with scena
     "{rocks_header.trim()},notes\n , ,\t,,\nA,0,10,Ä1,\n\"\",\"\",\" \",,\nA,10,30,qz\\py,\n   \n"
   sample_rows =
     samples_header + "A,0,15,2000,,1\n,,\nA,15,30,9000,,1\nB,0,10,4500,,1\n,,,,,,,,\n,,,,,"
-  with_tables(hole_rows, rock_rows, sample_rows, "", () => {
+  with_tables(Tables { holes: hole_rows, rocks: rock_rows, samples: sample_rows }, () => {
     expect report_rows("grades log --height 15") == [
       "1185.000,0.3000,100.0,25.000,25.000,0.000,0.000,0.000",
       "1170.000,0.9000,100.0,15.000,15.000,0.000,0.000,0.000",
@@ -353,52 +446,19 @@ test "a spreadsheet's empty rows are passed over in all three tables" with scena
 test "a row with only a note is refused, and the empty rows above it count as lines"
     with scenarios {
   with_example(() => {
-    write_tables(holes_header + "A,1200,-90,30\n", rocks_header, """
+    sample_rows = """
       {samples_header.trim()},notes
       A,0,15,2000,,1,
       ,,,,,,
       ,,,,,,
       ,,,,,,box 7 is at the lab
 
-      """)
+      """
+    write_tables(Tables { holes: holes_header + "A,1200,-90,30\n", samples: sample_rows })
     expect run_command("pack holes rocks samples --out log") == refusal(
       1,
       "samples: from_m: is empty, but must be a number with at most 3 decimal places, on line 5",
     )
-  })
-}
-
-// The tables and the figures in the tests that use this are the owner's.
-fn with_bent_holes(scene: fn()) {
-  scenarios.run(main, autostart: false, () => {
-    write_tables(
-      holes_header + "A,1205,-90,60\nB,1202,-45,20\nC,1190,-30,2.001\nD,1195,-30,4.001\n",
-      rocks_header + "A,0,60,porphyry\n",
-      samples_header + """
-        A,0,30,2000,,1
-        A,30,40,-1,,1
-        A,40,60,8000,,1
-        A,44,48,5000,,2
-        B,0,20,1000,,1
-        D,0,4.001,-3,100,1
-        """,
-    )
-    write_file(
-      "surveys",
-      """
-        Hole,azimuth_deg,dip_deg,depth_m
-        C,10,-90,1.001
-        A,45,-60,40
-        B,270,-30,0
-        ,,,
-        A,44,-90,20
-        B,271,30,20
-        A,45,-30,40
-        """,
-    )
-    expect run_command("pack holes rocks samples --surveys surveys --out log --allow-upward")
-      == CommandResult {}
-    scene()
   })
 }
 
@@ -540,22 +600,6 @@ test "trace refuses a log that's damaged or missing" with scenarios {
   })
 }
 
-// The tables and the figures in the first two tests that use this are the owner's. The mean of the
-// level at 1180 is 2,999.5 ppm.
-fn with_marginal_ore(scene: fn()) {
-  hole_rows = holes_header + "A,1200,-90,30\nB,1200,-30,20\n"
-  rock_rows = rocks_header + "A,0,25,porphyry\nA,25,30,andesite\nB,0,20,andesite\n"
-  sample_rows = samples_header + """
-    A,0,10,8000,,1
-    A,10,15,2999,,1
-    A,15,20,3000,,1
-    A,20,30,5000,,1
-    A,25,30,-3,100,2
-    B,0,20,1000,,1
-    """
-  with_tables(hole_rows, rock_rows, sample_rows, "", scene)
-}
-
 test "a level is ore if its grade, as it's printed, reaches the cutoff" with scenarios {
   with_marginal_ore(() => {
     for (cutoff, top, middle, bottom) in [
@@ -602,7 +646,7 @@ test "a row with no grade is neither ore nor waste, unlike one with no copper" w
     A,40,41,1000000,,1
     A,41,50,-1,,1
     """
-  with_tables(holes_header + "A,50,-90,50\n", rocks_header, sample_rows, "", () => {
+  with_tables(Tables { holes: holes_header + "A,50,-90,50\n", samples: sample_rows }, () => {
     for (cutoff, barren) in [("0", "ore"), ("0.0001", "waste"), ("100", "waste")] {
       expect report_rows("grades log --height 10 --cutoff {cutoff}") == [
         "40.000,,0.0,10.000,0.000,0.000,10.000,0.000,",
@@ -616,7 +660,7 @@ test "a row with no grade is neither ore nor waste, unlike one with no copper" w
 }
 
 test "a log with no holes gives just the header, with the cutoff's column" with scenarios {
-  with_tables(holes_header, rocks_header, samples_header, "", () => {
+  with_tables(Tables {}, () => {
     expect run_command("grades log --height 10 --cutoff 0.3")
       == CommandResult { stdout: "level_m,{grade_columns},class\n" }
   })
@@ -627,8 +671,7 @@ test "a cutoff only adds its column, and the marks match the model's" (
   request: model.Request,
   pick: u8,
 ) with scenarios {
-  (hole_rows, rock_rows, sample_rows) = model.input_tables(drilled)
-  with_tables(hole_rows, rock_rows, sample_rows, model.pack_options(drilled), () => {
+  with_tables(straight_tables(drilled), model.pack_options(drilled), () => {
     straight = drilled.map(hole => model.Drilled { ..hole, surveys: [] })
     command = "grades log {request.options()}"
     plain = csv.rows(run_command(command).stdout, ',')
@@ -646,15 +689,10 @@ test "a cutoff only adds its column, and the marks match the model's" (
   })
 }
 
-fn expect_cutoff_to_be_refused(command: Str) {
-  outcome = run_command(command)
-  expect outcome.exit_code == 2 and outcome.stdout == "" and outcome.stderr.contains("--cutoff")
-}
-
 test "a cutoff that isn't from 0 to 100, with up to four places, is refused" with scenarios {
   with_marginal_ore(() => {
     for cutoff in ["3000", "0.30005", "100.0001", "-0.0001", "0.3%", "0,3", "NaN", "1e99", ""] {
-      expect_cutoff_to_be_refused("grades log --height 10 --cutoff {cutoff}")
+      expect_wrong_option("grades log --height 10 --cutoff {cutoff}", "--cutoff")
     }
   })
 }
@@ -669,7 +707,7 @@ test "only grades takes a cutoff, and its help shows it" with scenarios {
       "pieces log --height 10",
       "trace log",
     ] {
-      expect_cutoff_to_be_refused("{command} --cutoff 0.3")
+      expect_wrong_option("{command} --cutoff 0.3", "--cutoff")
     }
   })
 }
@@ -678,7 +716,7 @@ const one_hole = holes_header + "A,100,-90,30\n"
 
 const line_break_complaint = "a quote isn't closed before a line break (look for a stray quote, or give --allow-line-breaks if the cell really has several lines)"
 
-// The tables are the owner's. In each, stray quotes make one valid row of two.
+// In each of these tables, stray quotes make one valid row of two.
 test "stray quotes that join rows are refused at their first line" with scenarios {
   columns = samples_header.trim()
   dittos = """
@@ -693,7 +731,7 @@ test "stray quotes that join rows are refused at their first line" with scenario
   with_example(() => {
     before = saved_log()
     for (sample_rows, line) in [(dittos, 3), (short_row, 2), (in_header, 1)] {
-      write_tables(one_hole, rocks_header, sample_rows)
+      write_tables(Tables { holes: one_hole, samples: sample_rows })
       for out in ["log", "new"] {
         expect run_command("pack holes rocks samples --out {out}")
           == refusal(1, "samples: line {line}: {line_break_complaint}")
@@ -713,7 +751,7 @@ const noted_rocks = """
   """
 
 test "a note of two lines needs an option, which the help shows" with scenarios {
-  with_tables(one_hole, noted_rocks, samples_header, "--allow-line-breaks", () => {
+  with_tables(Tables { holes: one_hole, rocks: noted_rocks }, "--allow-line-breaks", () => {
     expect run_command("dump log --table rocks").stdout
       == rocks_header + "A,0.000,20.000,porphyry\nA,20.000,30.000,andesite\n"
     expect run_command("pack holes rocks samples --out log --allow-upward")
@@ -729,21 +767,15 @@ test "a second table of surveys is refused, and changes no file" with scenarios 
     write_file("one", first)
     write_file("two", surveys_header + "DDH-2,10,-60\n")
     for out in ["log", "new", "one"] {
-      expect_repeat_to_be_refused(
+      expect_wrong_option(
         "pack holes rocks samples --surveys one --surveys two --out {out}",
-        "--surveys",
+        "--surveys was given twice",
       )
     }
 
     expect saved_log() == before and scenarios.read_file("one") == first
     expect scenarios.read_file_bytes("new") is none
   })
-}
-
-fn expect_repeat_to_be_refused(command: Str, option: Str) {
-  outcome = run_command(command)
-  expect outcome.exit_code == 2 and outcome.stdout == ""
-  expect outcome.stderr.contains("{option} was given twice")
 }
 
 // The commands and their options come from the help, so those that are added later are tried too.
@@ -760,7 +792,7 @@ test "no command takes any option twice, even with the same value" with scenario
       all = options.map(words => words.join(" ")).join(" ")
       for words in options {
         for again in [words.join(" "), words.join("=")] {
-          expect_repeat_to_be_refused("{start} {all} {again}", words[0])
+          expect_wrong_option("{start} {all} {again}", "{words[0]} was given twice")
           expect scenarios.read_file_bytes("new") is none
         }
 
@@ -778,7 +810,7 @@ test "no command takes any option twice, even with the same value" with scenario
 test "help can't be asked for twice, but operands and values may repeat" with scenarios {
   with_example(() => {
     for command in ["--help --help", "trace -h --help", "compare log -h -h"] {
-      expect_repeat_to_be_refused(command, "--help")
+      expect_wrong_option(command, "--help was given twice")
     }
 
     write_file("--height", saved_log())
@@ -840,7 +872,7 @@ test "a file that can't be read isn't replaced" with scenarios {
 }
 
 test "one of the run's tables isn't replaced, even if it begins as a log does" with scenarios {
-  with_tables(one_hole, "DCL1," + rocks_header, samples_header, "", () => {
+  with_tables(Tables { holes: one_hole, rocks: "DCL1," + rocks_header }, () => {
     expect run_command("pack holes rocks samples --out rocks")
       == refusal(2, "--out is one of the inputs")
   })
@@ -853,7 +885,6 @@ test "two packs can replace one log at the same time" with scenarios {
   })
 }
 
-// The tables and the figures are the owner's.
 test "an export with three decimal places in every number packs" with scenarios {
   sample_rows = samples_header + """
     A,0.000,10.000,4500.000,,1
@@ -862,7 +893,8 @@ test "an export with three decimal places in every number packs" with scenarios 
     A,25.000,30.000,-1.000,,1
 
     """
-  with_tables(one_hole, noted_rocks, sample_rows, "--allow-line-breaks", () => {
+  tables = Tables { holes: one_hole, rocks: noted_rocks, samples: sample_rows }
+  with_tables(tables, "--allow-line-breaks", () => {
     write_file("one", surveys_header + "A,0,-30\n")
     expect run_command("pack holes rocks samples --surveys one --out log --allow-line-breaks")
       == CommandResult {}
@@ -871,24 +903,6 @@ test "an export with three decimal places in every number packs" with scenarios 
       "80.000,andesite,0.0000,50.0,10.000,5.000,0.000,5.000,0.000,waste",
     ]
   })
-}
-
-// A has a retest that was lost, and crosses the elevation 0. =B is named like a formula, and its
-// latest round is below a coarse limit, and is listed before the round that it replaces.
-const awkward_holes = holes_header + "A,12,-90,30\n=B,12,-30,10\n"
-const awkward_rocks = rocks_header + "A,0,30,andesite\nA,8,10,skarn\n"
-
-const awkward_samples = samples_header + """
-  =B,4,10,-3,10000,3
-  A,0,10,2000,,1
-  A,5,15,6000,,1
-  A,12,20,-1,,2
-  =B,0,10,4000,,2
-
-  """
-
-fn with_awkward_holes(scene: fn()) {
-  with_tables(awkward_holes, awkward_rocks, awkward_samples, "", scene)
 }
 
 test "a damaged log can be packed again" with scenarios {
@@ -952,13 +966,16 @@ test "grades puts quotes around a row that has a minus sign" with scenarios {
 
 test "a flag can't be given twice" with scenarios {
   with_awkward_holes(() => {
-    expect_repeat_to_be_refused("grades log --height 10 --datum 2 --by-hole --by-hole", "--by-hole")
+    expect_wrong_option(
+      "grades log --height 10 --datum 2 --by-hole --by-hole",
+      "--by-hole was given twice",
+    )
   })
 }
 
 test "a table that's bad or missing is reported before anything about --out" with scenarios {
   with_awkward_holes(() => {
-    before = saved_log()
+    (log, samples) = (saved_log(), scenarios.read_file("samples"))
     write_file("odd", samples_header + "A,0,10,2000,,1\nA,10,20,-99,,1\n")
     for out in ["samples", "holes", "log"] {
       expect run_command("pack holes rocks odd --out {out}") == refusal(
@@ -969,6 +986,6 @@ test "a table that's bad or missing is reported before anything about --out" wit
         == refusal(2, "gone: no such file or folder")
     }
 
-    expect saved_log() == before and scenarios.read_file("samples") == awkward_samples
+    expect saved_log() == log and scenarios.read_file("samples") == samples
   })
 }
