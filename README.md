@@ -1,40 +1,82 @@
 # drillcore
-Turns copper drilling logs into a length-weighted grade for each level of a pit, with the coverage
-behind each figure. The logs are packed by a C module, in legacy/, whose reader this command
-replaces.
+drillcore works out how much copper there is in each level of an open pit. Geologists drill holes,
+and record the rock and the copper along the core that comes out, at depths that rarely line up. This
+command packs their tables into one file, called a *log*, and cuts the holes at the pit's steps. It
+prints a grade for each step, and says how much of the core behind that grade was really tested.
 
-## Running it
-`stet build` writes tmp/main, and needs a C compiler. Keep tmp/main.foreign beside it.
+The logs are packed by an older C module, in legacy/. This command replaces that module's reader.
 
+## From tables to grades
+The folder example/ has three tables. The first, holes.csv, lists the holes. A hole's *collar* is
+where it starts, and `collar_m` is the elevation there. Its *dip* is its slope, and **-90 is straight
+down**.
+
+    hole,collar_m,dip_deg,length_m
+    DDH-1,1205.000,-90.00,30.000
+    DDH-2,1200.000,-30.00,45.000
+
+The second, rocks.csv, says which rock was found between two depths along a hole.
+
+    hole,from_m,to_m,rock
+    DDH-1,0.000,5.000,gravel
+    DDH-1,5.000,30.000,porphyry
+    DDH-2,0.000,12.500,andesite
+    DDH-2,12.500,42.000,porphyry
+
+The third, samples.csv, gives the copper in parts per million (ppm). The code -1 means that the core
+was lost, -2 that it wasn't tested, and -3 that it had too little copper to measure. The row with
+round 2 is a retest, which replaces the earlier result from 8 to 10 m.
+
+    hole,from_m,to_m,cu_ppm,limit_ppm,round
+    DDH-1,0.000,5.000,-2,,1
+    DDH-1,5.000,15.000,4000,,1
+    DDH-1,15.000,18.000,-1,,1
+    DDH-1,18.000,30.000,9000,,1
+    DDH-1,8.000,10.000,7000,,2
+    DDH-2,0.000,10.000,-3,100,1
+    DDH-2,10.000,40.000,6000,,1
+
+From the top of the project, build the program, pack the tables, and ask for the grades in a pit whose
+steps are 15 m high. The build needs a C compiler. If you move tmp/main, keep tmp/main.foreign beside it.
+
+    stet build
     tmp/main pack example/holes.csv example/rocks.csv example/samples.csv --out tmp/mine.dcl
-    tmp/main compare tmp/mine.dcl
-    tmp/main dump tmp/mine.dcl --table rocks
-    tmp/main pieces tmp/mine.dcl --height 15
     tmp/main grades tmp/mine.dcl --height 15
 
-The last of those prints:
+The last command prints:
 
     level_m,cu_pct,coverage_pct,length_m,measured_m,below_limit_m,lost_m,untested_m
     1200.000,,0.0,5.000,0.000,0.000,0.000,5.000
     1185.000,0.4393,93.3,45.000,32.000,10.000,3.000,0.000
     1170.000,0.7500,80.0,25.000,20.000,0.000,0.000,5.000
 
+Each row is a *level*, which is one step of the pit, and is named by the elevation of its floor. So the
+second row is for the 45 m of core that lies between the elevations 1185 and 1200.
+
+- The *grade*, `cu_pct`, is the percent of copper. It's the mean over the tested core, weighted by
+  length, to the nearest ppm. It's blank if none was tested, as in the first row.
+- The *coverage* is the share of the core that was tested, rounded down. In the second row, 3 m of the
+  45 were lost, so it's 93.3 percent.
+
+## The commands
 | Command | What it does |
 |-|-|
-| `pack` | Checks three CSV tables, and a fourth with `--surveys FILE`, and has the C module pack them into a log. |
-| `compare` | Runs the old C reader and the new one on a log, and lists each raw record that differs. |
-| `dump` | Prints a log's `holes`, `rocks`, `samples` or `surveys` as they're stored, in the form that `pack` takes. |
-| `pieces` | Cuts each hole wherever the level, rock or sample changes, and shows which sample counts. |
+| `pack` | Checks three CSV tables, and a fourth with `--surveys FILE`, and has the C module pack them into the log that `--out` names. |
 | `grades` | Prints a row for each level. `--by-hole` and `--by-rock` split the rows further, and `--cutoff PERCENT` marks each as ore or waste. |
+| `pieces` | Cuts each hole wherever the level, rock or sample changes, and shows which sample counts. |
 | `trace` | Prints each hole's elevation at its collar, its surveys and its end, beside what it would be with no surveys. |
+| `dump` | Prints a log's `holes`, `rocks`, `samples` or `surveys` as they're stored, in the form that `pack` takes. |
+| `compare` | Runs the old C reader and the new one on a log, and lists each stored record that differs. |
 
-`pack` replaces a file at `--out` only if it's empty or begins with `DCL1` or `DCL2`, as a log does, and
-isn't one of the run's tables. For any other file, or one that it can't read, it exits with 2 and leaves
-the file as it was. A link is judged by the file that it leads to. Devices aren't judged, so
-`--out /dev/stdout` can send a log to another program.
+You can try the other four on the example's log:
 
-`--height` is the height of the pit's steps, and `--datum` is the elevation of any one level's floor
-(0 by default). Both are in meters. A level is named by its floor.
+    tmp/main pieces tmp/mine.dcl --height 15
+    tmp/main trace tmp/mine.dcl
+    tmp/main dump tmp/mine.dcl --table rocks
+    tmp/main compare tmp/mine.dcl
+
+For `grades` and `pieces`, `--height` is the height of every one of the pit's steps, and `--datum` is
+the elevation of any one level's floor (0 by default). Both are in meters.
 
 The exit code is 1 for a bad table or log, 2 for a wrong option or a file that can't be read, 3 if
 output couldn't be written, and 4 if the C module and the new reader disagree. An option that's
@@ -62,10 +104,30 @@ of 2,999.5 ppm, which shows as 0.3000, is ore at a cutoff of 0.3. Coverage plays
 ## The tables
 | Table | Columns |
 |-|-|
-| holes | `hole`, `collar_m` (the elevation where it starts), `dip_deg` (**-90 is straight down**), `length_m` |
+| holes | `hole`, `collar_m`, `dip_deg`, `length_m` |
 | rocks | `hole`, `from_m`, `to_m`, `rock` |
 | samples | `hole`, `from_m`, `to_m`, `cu_ppm`, `limit_ppm` (the detection limit), `round` (higher for a retest) |
 | surveys (optional) | `hole`, `depth_m` (from 0 to the hole's length), `dip_deg` |
+
+Depths are measured along the hole, to the millimeter. `cu_ppm`, `limit_ppm` and `round` are whole
+numbers. A point is always the decimal mark, and zeros after it don't count, so `450.000` is 450 and
+`4.500` is refused. `cu_ppm` may also be a code:
+
+| Code | Means | Counts as |
+|-|-|-|
+| -1 | lost core | nothing: it lowers the coverage, and not the grade |
+| -2 | untested rock | the same, as does core with no sample at all |
+| -3 | too little copper to measure | half of `limit_ppm`, which other samples may leave blank |
+
+Where samples overlap, just one counts, and they're never averaged. One with a result (a measurement
+or -3) beats one without. Then the higher round wins, and then the later row. Where rocks overlap, the
+later row wins.
+
+Many mines write down as positive, and a table can't say which it means. So `pack` refuses any dip
+above 0, of a hole or a survey, unless you give it `--allow-upward`. With that option the sign is
+taken on trust: a positive dip is a hole that's drilled upward, and a table that writes down as
+positive puts its grades in the wrong levels. The other commands need no option to read a log with
+upward holes.
 
 After the header, a row whose cells are all empty, or only spaces and tabs, is passed over, however
 many cells it has. Its line still counts in messages. A row with anything in any cell is read or
@@ -78,35 +140,10 @@ quotes are taken on trust, and a quoted cell may have several lines, whatever th
 option, stray quotes can join rows unnoticed.** A name with a line break is still refused, and so is a
 quote that's never closed.
 
-Many mines write down as positive, and a table can't say which it means. So `pack` refuses any dip
-above 0, of a hole or a survey, unless you give it `--allow-upward`. With that option the sign is
-taken on trust: a positive dip is a hole that's drilled upward, and a table that writes down as
-positive puts its grades in the wrong levels. The other commands need no option to read a log with
-upward holes.
-
-Depths are measured along the hole, to the millimeter. `cu_ppm`, `limit_ppm` and `round` are whole
-numbers. A point is always the decimal mark, and zeros after it don't count, so `450.000` is 450 and
-`4.500` is refused. `cu_ppm` may also be a code:
-
-| Code | Means | Counts as |
-|-|-|-|
-| -1 | lost core | nothing: it lowers the coverage, and not the grade |
-| -2 | untested rock | the same, as does core with no sample at all |
-| -3 | too little copper to measure | half of `limit_ppm`, which other samples may leave blank |
-
-Where samples overlap, one with a result (a measurement or -3) beats one without. Then the higher
-round wins, and then the later row. Where rocks overlap, the later row wins.
-
-A grade is the mean over the tested core, to the nearest ppm, and is blank if none was tested.
-Coverage is the share of the core that was tested, rounded down.
-
-An old log may have a name that isn't UTF-8, or that has a control character. `dump` and `compare`
-print each of its bytes outside 20 to 7E (hex), and each of its backslashes, as `\x` and two capital
-hex digits. So Ä1 in Latin-1 becomes `\xC41`. Every other name prints as it is, which means that a
-sound name that's really spelled `\xC41` looks the same. `pack` takes such text as it stands, and
-guesses no encoding.
-
 ## Holes that bend
+A *survey* is a dip that was measured at some depth down a hole. Give `pack` a table of them with
+`--surveys FILE`.
+
 A hole's own dip counts as a survey at depth 0, unless the surveys give one there. They may come in
 any order, and of those at one depth, the later row counts. Each millimeter of core has the dip of the
 survey that's nearest its middle, or of the shallower one if two are equally near. So a dip changes
@@ -119,15 +156,31 @@ sines of the dips are rounded, to nine places.
 hole leaves and comes back to still has one row. Use `trace` to spot a mistyped survey. It rounds to
 the nearest millimeter, and a half goes to the higher elevation.
 
-A log with no surveys is packed just as it always was. A program from before surveys refuses a log
-that has any, and says that it isn't a drilling log.
+## Logs
+A log's first four bytes name its layout, which legacy/dcl.h describes along with the codes. `DCL1` is
+the older layout, which has no room for surveys, and `DCL2` is the one that has them. `pack` writes
+`DCL2` only if there's at least one survey. A program from before surveys reads only `DCL1`, and says
+that a `DCL2` file isn't a drilling log.
+
+`pack` replaces a file at `--out` only if it's empty or begins with `DCL1` or `DCL2`, as a log does, and
+isn't one of the run's tables. For any other file, or one that it can't read, it exits with 2 and leaves
+the file as it was. A link is judged by the file that it leads to. Devices aren't judged, so
+`--out /dev/stdout` can send a log to another program.
+
+An old log may have a name that isn't UTF-8, or that has a control character. `dump` and `compare`
+print each of its bytes outside 20 to 7E (hex), and each of its backslashes, as `\x` and two capital
+hex digits. So Ä1 in Latin-1 becomes `\xC41`. Every other name prints as it is, which means that a
+sound name that's really spelled `\xC41` looks the same. `pack` takes such text as it stands, and
+guesses no encoding.
 
 ## What's proved
+A proof covers every input, while a test covers only the inputs that it tries. `stet prove --thorough`
+checks the proofs. What they leave out is listed under "What's only tested".
+
 **Reading a log**
 - The new reader accepts a log exactly if it follows the layout, checksum included, and then gives
   just the records that it holds, each field in its place. It can't panic on any bytes. The layout
-  here is src/layout.stet. That the C module has the same one is only tested, and so is which kind
-  of damage a refusal names.
+  here is the one in src/layout.stet.
 - `pieces`, `grades` and `trace` then check the log, and it passes exactly if all of its records make
   sense. Names are printable and not blank, and no two holes share one. Each hole and interval has a
   length, and each interval and survey is within its hole. Dips, codes and copper are in range, and
@@ -136,10 +189,8 @@ that has any, and says that it isn't a drilling log.
   negative code for a measurement. A detection limit is kept only for the code -3.
 - No piece, grade or trace is worked out from a log that the reader or the check refused.
 - Given the two readers' answers, the comparison finds no difference exactly when they're the same.
-  That `compare` runs both readers, what it lists and its exit code are only tested.
 - Two different names that aren't UTF-8, or that have control characters, are never turned into the
-  same text, and that text is printable ASCII. Every other name is left as it is. Just how the bytes
-  are spelled, and that `dump` and `compare` print that text, are only tested.
+  same text, and that text is printable ASCII. Every other name is left as it is.
 
 **Pieces, grades and traces**
 - A hole's pieces run from its collar to its end with no gap or overlap, and add up exactly to its
@@ -163,28 +214,18 @@ that has any, and says that it isn't a drilling log.
   there is no grade.
 - With a cutoff, a row's `class` is `ore` if the number in its `cu_pct` cell reaches the cutoff, and
   `waste` if it doesn't. Both cells are blank exactly if none of the row's core was tested.
-- A cutoff adds one cell after a row's figures, and changes none of them. That the report keeps the
-  same rows, in the same order, is only tested.
+- A cutoff adds one cell after a row's figures, and changes none of them.
 
-These proofs stop at the pieces and rows in memory, and cover only runs that finish. So these are only
-tested:
-- the sine of each dip, on which the levels and elevations rest
-- that the options are passed on as you gave them
-- that the rows are sorted and printed correctly, with each figure under its own heading
-- that nothing panics, apart from the reader
+These proofs cover only runs that finish. They stop at the pieces and rows in memory, and take the
+sine of each dip as given.
 
 **Packing**
 - `pack` saves only a log whose records all make sense, and the program writes no other file.
 - No log is saved with a dip above 0, of a hole or of any survey, unless `--allow-upward` was given.
-  That other dips are accepted, and what the refusal says, are only tested.
-- No log is saved until each table in the options has been read. That a second `--surveys` is
-  refused, like any repeated option, is only tested.
+- No log is saved until each table in the options has been read.
 - `pack` never replaces a file that has anything in it and doesn't begin with `DCL1` or `DCL2`. That
   goes by a look just before the save, so it doesn't cover a file that another program writes in
-  between. That logs and empty files are replaced, and what the refusal says, are only tested.
-
-It's only tested that the log has every row of your tables, with the values that you wrote, and that
-it never replaces one of those tables.
+  between.
 
 ## What's checked at run time
 - Nothing is proved about the C module, which runs in a sandbox. On every run, `pack` checks that
@@ -194,17 +235,39 @@ it never replaces one of those tables.
 - `compare` checks that the two readers agree on your log.
 
 ## What's only tested
-- The sine is right to the nearest billionth at each of the 18,001 dips, against a power series.
-- The two readers agree, on generated and damaged logs.
-- A log with no surveys is packed into the same bytes as before, and only such a log begins with DCL1,
-  which is all that an older program reads.
-- Reading the CSV tables and the options, and printing the reports. The tables of generated logs
-  read back the same, and the whole path from tables to `pieces`, `grades` and `trace` is compared
-  with a model that looks at one millimeter at a time, with surveys and without. So are the marks, at
-  a cutoff that's one row's own grade, and just above it. Other columns and empty rows change nothing,
-  and a row with anything in it is never taken for an empty one. Unless line breaks are allowed, each
-  line after the header that has anything in a cell becomes exactly one record, or its table is
-  refused. That's tried with stray quotes in up to five columns, in the header and in short rows.
+`stet test --thorough --scripts` runs all the tests.
+
+**Tables and options**
+- A log has every row of your tables, with the values that you wrote. The tables of generated logs
+  read back the same. Other columns and empty rows change nothing, and a row with anything in it is
+  never taken for an empty one.
+- Unless line breaks are allowed, each line after the header that has anything in a cell becomes
+  exactly one record, or its table is refused. That's tried with stray quotes in up to five columns, in
+  the header and in short rows.
+- The options are read and passed on as you gave them. One that's repeated is refused, such as a
+  second `--surveys`.
+- `pack` accepts a dip of 0 or below, does replace logs and empty files, and never replaces one of the
+  run's own tables. Its refusals say what's wrong.
+
+**Logs**
+- The C module has the same layout as src/layout.stet, and the two readers agree on generated and
+  damaged logs. A refusal names the right kind of damage.
+- A log begins with `DCL1` exactly if it has no surveys, and then has the bytes that a program from
+  before surveys packs.
+- `compare` runs both readers, lists the records that differ, and gives the right exit code.
+- `dump` and `compare` print a name's odd bytes as they're spelled above.
+
+**Reports**
+- The sine of each dip, on which the levels and elevations rest, is right to the nearest billionth.
+  That's tried at all 18,001 dips, against a power series.
+- The rows are sorted and printed correctly, with each figure under its own heading. A cutoff keeps the
+  same rows, in the same order.
+- The whole path from tables to `pieces`, `grades` and `trace` agrees with a model that looks at one
+  millimeter at a time, with surveys and without. So do the marks, at a cutoff that's one row's own
+  grade, and just above it.
+
+**Crashes and size**
+- Apart from the new reader, it's only tested that nothing panics.
 - test/sanitizers.sh runs the C module and its glue, src/legacy.c, under AddressSanitizer,
   LeakSanitizer and UBSan. It packs 20,000 logs as memory runs out at each allocation, and reads a
   million changed ones. Stet's side of each call is a stand-in there. The script says that it was
@@ -213,4 +276,16 @@ it never replaces one of those tables.
   without, and on one hole that turns 200,000 times. Each takes under a second. It also packs a table
   that ends in a million empty rows.
 
-`stet prove --thorough` checks the proofs, and `stet test --thorough --scripts` runs all the tests.
+## Where things are
+| In src/ | What's there |
+|-|-|
+| main.stet | The command line, and all use of files |
+| tables.stet, csv_rows.stet, drafts.stet | The tables' columns, the reading of CSV text, and the records that `pack` builds from it |
+| raw.stet, reader.stet, legacy.stet, legacy.c | A log's stored records, the new reader, and the way to the C module |
+| holes.stet | The check that a log's records make sense |
+| courses.stet, levels.stet, overlaps.stet, pieces.stet, tallies.stet, grades.stet, stations.stet | From a hole to its path, its pieces, its grades and its trace |
+| reports.stet, printing.stet, names.stet, comparison.stet | What the commands print |
+| commands/ | The tests of each command, whose helpers are in main.tests |
+
+The spec functions, layout.stet, model.tests and the C reader say again what the code does, in order
+to check it. Keep them apart from that code, or one slip could change both.
